@@ -1,0 +1,3 @@
+# Unbricking the Kiln
+
+A one-button game in a web page, written in Stet. SPEC.md has the brief.
