@@ -1,0 +1,126 @@
+// The dry-stacked wall that closes the kiln's door.
+//
+// Lengths are in half bricks, from the door's bottom left corner. A course is one unit high.
+
+pub const door_width = 12
+pub const courses = 11
+
+// The courses above this one step in, to fit under the arch.
+pub const last_full_course = 8
+
+pub type Fate = standing | removed | fallen
+pub data Slot { course: u8, left: u8, right: u8 }
+pub data Brick { slot: Slot, fate: Fate = :standing }
+pub data Tally { standing: Int, removed: Int, fallen: Int }
+
+pub fn Slot.rests_on(self, lower: Slot) -> Bool {
+  Int(lower.course) + 1 == @course and lower.left < @right and @left < lower.right
+}
+
+// A brick is supported by the floor, or by any standing brick that it rests on.
+pub fn is_supported(slot: Slot, bricks: [Brick]) -> Bool {
+  slot.course == 0 or bricks.any(lower => lower.fate == :standing and slot.rests_on(lower.slot))
+}
+
+pub type Wall { pub readonly bricks: List<Brick> }
+  // No brick hangs in the air.
+  claim every brick in @bricks {
+    if brick.fate == :standing { is_supported(brick.slot, @bricks) }
+  }
+  // No brick lies on the ground while something could still hold it up.
+  claim every brick in @bricks {
+    if brick.fate == :fallen { not is_supported(brick.slot, @bricks) }
+  }
+  // The bricks are listed from the floor up.
+  claim every later in 0..@bricks.size {
+    every earlier in 0..later { @bricks[earlier].slot.course <= @bricks[later].slot.course }
+  }
+
+// Lays the door in running bond, so that each brick straddles a joint in the course below.
+fn lay_bricks() -> List<Brick> {
+  var bricks = List<Brick>()
+  for course in 0..courses {
+    inset = max(0, course - last_full_course)
+    var left = inset
+    while left < door_width - inset {
+      next_joint = if (left + course) % 2 == 0 { left + 2 } else { left + 1 }
+      right = min(next_joint, door_width)
+      bricks.push(Brick { slot: Slot { course: u8(course), left: u8(left), right: u8(right) } })
+      left = right
+    }
+  }
+
+  bricks
+}
+
+fn is_well_laid(bricks: [Brick]) -> Bool {
+  bricks.all(brick => brick.fate == :standing and is_supported(brick.slot, bricks))
+    and bricks.is_sorted_by(brick => brick.slot.course)
+}
+
+pub fn Wall.new() -> Wall {
+  claim every brick in result.bricks { brick.fate == :standing }
+
+  bricks = lay_bricks()
+  if not is_well_laid(bricks) { panic("the door was badly laid") }
+  Wall { bricks }
+}
+
+pub fn Wall.is_standing(self, index: Int) -> Bool {
+  0 <= index < @bricks.size and @bricks[index].fate == :standing
+}
+
+// Takes out one standing brick, and lets fall whatever that leaves without support.
+pub fn Wall.pull(edit self, pulled: Int) {
+  require @is_standing(pulled)
+  claim @bricks.size == old @bricks.size
+  claim every i in 0..@bricks.size { @bricks[i].slot == (old @bricks)[i].slot }
+  claim @bricks[pulled].fate == :removed
+
+  // Any other brick is as it was, unless it stood in a higher course and has now fallen.
+  claim every i in 0..@bricks.size {
+    was = (old @bricks)[i]
+    i == pulled
+      or @bricks[i].fate == was.fate
+      or (was.fate == :standing
+        and @bricks[i].fate == :fallen
+        and was.slot.course > @bricks[pulled].slot.course)
+  }
+
+  @bricks[pulled].fate = :removed
+
+  // One pass is enough, since a brick's supports come before it in the list.
+  for i in 0..@bricks.size {
+    if @bricks[i].fate == :standing and not is_supported(@bricks[i].slot, @bricks) {
+      @bricks[i].fate = :fallen
+    }
+  }
+}
+
+// The bricks that have fallen since the wall was `earlier`.
+pub fn Wall.fallen_since(self, earlier: Wall) -> List<Int> {
+  var fallen = List<Int>()
+  for i, brick in @bricks {
+    if brick.fate == :fallen and earlier.is_standing(i) { fallen.push(i) }
+  }
+
+  fallen
+}
+
+pub fn Wall.tally(self) -> Tally {
+  claim result.standing + result.removed + result.fallen == @bricks.size
+  claim result.standing == @bricks.count(brick => brick.fate == :standing)
+  claim result.removed == @bricks.count(brick => brick.fate == :removed)
+  claim result.fallen == @bricks.count(brick => brick.fate == :fallen)
+
+  var tally = Tally { standing: 0, removed: 0, fallen: 0 }
+  for brick in @bricks {
+    match brick.fate {
+      :standing => tally.standing += 1
+      :removed => tally.removed += 1
+      :fallen => tally.fallen += 1
+    }
+  }
+
+  tally
+}

@@ -1,0 +1,64 @@
+import ./helpers { brick_at, wall_without }
+
+test "the door is 67 bricks, which fill each course from side to side" {
+  wall = Wall()
+  expect wall.tally() == Tally { standing: 67, removed: 0, fallen: 0 }
+  widths = List.filled_by(courses, course => {
+    wall.bricks.filter(it => it.slot.course == course).sum(it => Int(it.slot.right - it.slot.left))
+  })
+
+  expect widths == [12, 12, 12, 12, 12, 12, 12, 12, 12, 10, 8]
+}
+
+test "one brick beneath is enough to stand on" {
+  expect wall_without([(0, 4)]).tally() == Tally { standing: 66, removed: 1, fallen: 0 }
+}
+
+test "a brick falls when both of the bricks beneath it have gone" {
+  wall = wall_without([(0, 4), (0, 6)])
+  expect wall.fallen_since(Wall()) == [brick_at(wall, 1, 5)]
+}
+
+test "a half brick falls with the only brick that it rests on" {
+  wall = wall_without([(2, 0)])
+  expect wall.fallen_since(Wall()) == [brick_at(wall, 3, 0)]
+}
+
+test "a fall spreads upward" {
+  before = wall_without([(0, 2), (0, 6)])
+  wall = wall_without([(0, 2), (0, 6), (0, 4)])
+  expect wall.fallen_since(before)
+    == [brick_at(wall, 1, 3), brick_at(wall, 1, 5), brick_at(wall, 2, 4)]
+}
+
+test "nothing falls if the wall is taken down from the top" {
+  var wall = Wall()
+  for i in reverse 0..67 { wall.pull(i) }
+  expect wall.tally() == Tally { standing: 0, removed: 67, fallen: 0 }
+}
+
+// A slow model, which looks for a path of unpulled bricks down to the floor, half brick by half
+// brick.
+fn reaches_floor(slot: Slot, unpulled: [Slot]) -> Bool {
+  if slot.course == 0 { return true }
+  for x in slot.left..slot.right {
+    beneath = unpulled.first_where(it => it.course == slot.course - 1 and it.left <= x < it.right)
+    if beneath is some(lower) and reaches_floor(lower, unpulled) { return true }
+  }
+
+  false
+}
+
+test "a brick stands just when it has a path to the floor" (choices: List<u8>) {
+  var wall = Wall()
+  for choice in choices {
+    if wall.is_standing(choice % 67) { wall.pull(choice % 67) }
+  }
+
+  unpulled = wall.bricks.filter(it => it.fate != :removed).map(it => it.slot)
+  for brick in wall.bricks {
+    if brick.fate != :removed {
+      expect (brick.fate == :standing) == reaches_floor(brick.slot, unpulled)
+    }
+  }
+}
