@@ -1,0 +1,106 @@
+// A pot's heat, and the damage that cooling does to it.
+//
+// Time passes in ticks. Ten ticks are a minute on the game's clock, which is a second of real time.
+// Heat is in thousandths of a degree, so that the arithmetic is exact.
+
+pub const ticks_per_minute = 10
+pub const degree = 1000
+pub const air_heat = 20 * degree
+pub const handling_heat = 200 * degree
+
+// A pot one millimeter thick can lose this much heat in a tick, and one twice as thick half of it.
+const safe_loss_at_one_mm = 12 * degree
+
+pub const crazing_strain = 600
+pub const cracking_strain = 1200
+const most_strain_per_tick = 20
+const relief_per_tick = 10
+
+pub type Millimeters = Int where 2 <= it <= 16
+pub type Heat = Int where air_heat <= it <= 1300 * degree
+pub type Strain = Int where 0 <= it <= cracking_strain
+
+// How much moving air reaches a pot.
+pub const most_exposure = 2000
+pub type Exposure = Int where 0 <= it <= most_exposure
+
+pub type Condition = whole | crazed | cracked
+
+pub type Pot {
+  pub readonly thickness: Millimeters,
+  pub readonly heat: Heat,
+  pub readonly strain: Strain = 0,
+  pub readonly condition: Condition = :whole,
+  // How long the present warning has been showing.
+  pub readonly warned_ticks: Int = 0,
+}
+  claim @strain <= @warned_ticks * most_strain_per_tick
+  claim (@warned_ticks == 0) == (@strain == 0)
+  claim if @strain > crazing_strain { @condition != :whole }
+  claim if @strain == cracking_strain { @condition == :cracked }
+
+pub fn Pot.new(thickness: Millimeters, heat: Heat) -> Pot { Pot { thickness, heat } }
+
+pub fn Pot.degrees(self) -> Int { @heat.ceil_div(degree) }
+
+pub fn Pot.is_cool(self) -> Bool { @heat <= handling_heat }
+
+// A cracked pot has nothing left to be warned of.
+pub fn Pot.is_warning(self) -> Bool { @strain > 0 and @condition != :cracked }
+
+// The heat that the pot would lose in the next tick. A thick pot holds on to its heat longer.
+pub fn Pot.loss(self, exposure: Exposure) -> Int {
+  claim 0 <= result <= @heat - air_heat
+
+  (@heat - air_heat) * exposure / ((@thickness + 12) * 10_000)
+}
+
+// The pace of cooling, as a percentage of what a pot of this thickness can bear.
+pub fn pace(thickness: Millimeters, loss: Int) -> Int {
+  claim (result > 100) == (loss * thickness > safe_loss_at_one_mm)
+
+  (loss * thickness * 100).ceil_div(safe_loss_at_one_mm)
+}
+
+pub fn safe_degrees_per_minute(thickness: Millimeters) -> Int {
+  safe_loss_at_one_mm * ticks_per_minute / (thickness * degree)
+}
+
+// However violent the draft, strain builds at a limited rate, so that the warning has time to show.
+fn strain_change(percent: Int) -> Int {
+  if percent <= 100 { -relief_per_tick } else { min(2 + (percent - 100) / 4, most_strain_per_tick) }
+}
+
+// Cools the pot for one tick.
+pub fn Pot.cool(edit self, exposure: Exposure) {
+  spec was = old self
+  spec is_too_fast = was.loss(exposure) * was.thickness > safe_loss_at_one_mm
+  claim @thickness == was.thickness and @heat == was.heat - was.loss(exposure)
+
+  // Strain builds just when the pot cools faster than its own thickness allows.
+  claim if is_too_fast {
+    @strain > was.strain or @condition == :cracked
+  } else {
+    @strain <= was.strain
+  }
+
+  // Damage comes only from cooling too fast, and only after three seconds of unbroken warning.
+  claim if @condition != was.condition {
+    is_too_fast and was.is_warning() and was.warned_ticks >= 30
+  }
+
+  claim @warned_ticks == 0 or @warned_ticks == was.warned_ticks + 1
+
+  // A pot never mends, and it always crazes before it cracks.
+  claim Int(was.condition) <= Int(@condition) <= Int(was.condition) + 1
+
+  loss = @loss(exposure)
+  @heat -= loss
+  @strain = (@strain + strain_change(pace(@thickness, loss))).clamp(0, cracking_strain)
+  @warned_ticks = if @strain > 0 { @warned_ticks + 1 } else { 0 }
+  if @strain == cracking_strain {
+    @condition = :cracked
+  } else if @strain > crazing_strain and @condition == :whole {
+    @condition = :crazed
+  }
+}
