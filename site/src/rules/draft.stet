@@ -11,9 +11,9 @@ import ./wall { Wall }
 const stream_reach = 2.4
 
 // The exposure that a pot gets in a sealed kiln, with no bricks in front of it, and from a draft.
-const sealed_exposure = 70.0
+const sealed_exposure = 90.0
 const open_exposure = 170.0
-const draft_exposure = 190.0
+const draft_exposure = 160.0
 
 pub data Stream { inlet: Point, outlet: Point, strength: F64 }
 pub data Draft { gaps: List<Area>, streams: List<Stream> }

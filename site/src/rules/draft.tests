@@ -10,7 +10,7 @@ fn draft_without(places: [(Int, Int)]) -> Draft { draft_through(wall_without(pla
 
 test "a sealed kiln only leaks a little" {
   expect draft_without([]).streams.is_empty()
-  expect draft_without([]).exposure(middle_pot) == 70
+  expect draft_without([]).exposure(middle_pot) == 90
 }
 
 test "gaps at one height make no draft" {
@@ -27,7 +27,7 @@ test "air comes in at the low gap and leaves by the high one" {
 test "the draft crosses the pot between the gaps, and not those to either side" {
   draft = draft_without([(10, 4), (0, 4)])
   expect [left_pot, middle_pot, right_pot].map(pot => draft.flow_across(pot)) == [0.0, 10.0, 0.0]
-  expect draft.exposure(middle_pot) == 671  // 70 + 190 * sqrt(10)
+  expect draft.exposure(middle_pot) == 596  // 90 + 160 * sqrt(10)
 }
 
 test "a slanting draft follows its gaps" {
@@ -41,7 +41,7 @@ test "a pot beneath both gaps is out of the draft, however near it is" {
 }
 
 test "a gap in front of a pot cools it even with no draft" {
-  expect draft_without([(4, 4)]).exposure(middle_pot) == 155  // 70 + 170 / 2
+  expect draft_without([(4, 4)]).exposure(middle_pot) == 175  // 90 + 170 / 2
 }
 
 test "a fallen brick leaves a gap too" { expect draft_without([(0, 4), (0, 6)]).gaps.size == 3 }

@@ -1,0 +1,124 @@
+// The game itself: a hand that wanders over a kiln, and one button.
+import ./firings { Firing }
+import ./geometry { Point, area_of }
+import ./hand { Hand, Lure }
+import ./kiln { Kiln }
+import ./pot { Condition, ticks_per_minute }
+import ./wall { Slot }
+
+const tick_ms = 1000.0 / F64(ticks_per_minute)
+const first_stop = Point { x: 5.0, y: 10.5 }
+
+// What is beneath the hand. A brick hides any pot that's behind it.
+pub type Target = brick(Int) | pot(Int) | nothing
+
+// Something that the player should see or hear.
+pub type Event =
+  | pulled(brick: Int)
+  | fell(brick: Int)
+  | lifted(ware: Int)
+  | too_hot(ware: Int)
+  | hemmed_in(ware: Int)
+  | missed
+  | warned(ware: Int)
+  | harmed(ware: Int, condition: Condition)
+  | cooled(ware: Int)
+
+pub type Game { pub readonly kiln: Kiln, pub readonly hand: Hand, unspent_ms: F64 = 0.0 }
+
+pub fn Game.new(firing: Firing, seed: Int) -> Game {
+  kiln = Kiln(firing)
+  Game { hand: Hand(first_stop, seed, lures_in(kiln)), kiln }
+}
+
+// The hand is drawn most to a pot that's ready, but it may stop at any brick, however unwise.
+fn lures_in(kiln: Kiln) -> List<Lure> {
+  standing = kiln.wall.bricks.filter(brick => brick.fate == :standing).map(brick => brick.slot)
+  var lures = standing.map(slot => {
+    Lure { place: area_of(slot).middle(), appeal: appeal(slot, standing, kiln) }
+  })
+
+  for i, ware in kiln.wares {
+    if kiln.can_lift(i) {
+      lures.push(Lure { place: ware.piece.area().middle(), appeal: 150.0 })
+    }
+  }
+
+  lures
+}
+
+fn appeal(slot: Slot, standing: [Slot], kiln: Kiln) -> F64 {
+  is_on_top = not standing.any(upper => upper.rests_on(slot))
+  is_in_the_way = kiln.wares.any(ware => ware.is_behind(slot))
+  (if is_on_top { 10.0 } else { 1.0 }) * (if is_in_the_way { 3.0 } else { 1.0 })
+}
+
+pub fn Game.target(self) -> Target {
+  place = @hand.position()
+  brick = @kiln.wall.bricks.find_where(it => it.fate == :standing and area_of(it.slot).has(place))
+  if brick is some(index) { return :brick(index) }
+  ware = @kiln.wares.find_where(it => not it.is_out and it.piece.area().has(place))
+  if ware is some(index) { :pot(index) } else { :nothing }
+}
+
+pub fn Game.press(edit self) -> List<Event> {
+  // A press removes the brick beneath the hand, and no other.
+  claim every i in 0..@kiln.wall.bricks.size {
+    is_pulled = old @kiln.ending() is none and old @target() == :brick(i)
+    (@kiln.wall.bricks[i].fate == :removed)
+      == (is_pulled or (old @kiln).wall.bricks[i].fate == :removed)
+  }
+
+  claim @kiln.wall.bricks.size == old @kiln.wall.bricks.size
+
+  if @kiln.ending() is not none { return [] }
+  match @target() {
+    :brick(index) => {
+      before = copy @kiln.wall
+      @kiln.pull(index)
+      [Event.pulled(index)] + @kiln.wall.fallen_since(before).map(fallen => Event.fell(fallen))
+    }
+    :pot(index) if @kiln.can_lift(index) => {
+      @kiln.lift(index)
+      [:lifted(index)]
+    }
+    :pot(index) if @kiln.bricks_in_front(index) > 0 => [:hemmed_in(index)]
+    :pot(index) => [:too_hot(index)]
+    :nothing => [:missed]
+  }
+}
+
+// Moves the hand and leaves the kiln as it is, for before the clock starts.
+pub fn Game.wander(edit self, ms: F64) {
+  @hand.advance(ms)
+  if @hand.is_restless() { @hand.move_on(lures_in(@kiln)) }
+}
+
+pub fn Game.advance(edit self, ms: F64) -> List<Event> {
+  claim @kiln.wall == old @kiln.wall
+
+  if @kiln.ending() is not none { return [] }
+  @wander(ms)
+  @unspent_ms += ms
+  var events = List<Event>()
+  while @unspent_ms >= tick_ms and @kiln.ending() is none {
+    @unspent_ms -= tick_ms
+    events.append(tick(edit @kiln))
+  }
+
+  events
+}
+
+fn tick(edit kiln: Kiln) -> List<Event> {
+  before = kiln.wares.map(ware => ware.pot)
+  kiln.tick()
+  var events = List<Event>()
+  for i, was in before {
+    now = kiln.wares[i].pot
+    if now.is_warning() and not was.is_warning() { events.push(:warned(i)) }
+    if now.condition != was.condition { events.push(:harmed(i, now.condition)) }
+    if now.is_cool() and not was.is_cool() { events.push(:cooled(i)) }
+  }
+
+  events
+}

@@ -1,0 +1,118 @@
+// One unloading: the wall, the pots behind it and the time that's left.
+import ./draft { Draft, draft_through }
+import ./firings { Firing, Piece }
+import ./geometry { area_of }
+import ./pot { Exposure, Pot, pace, ticks_per_minute }
+import ./wall { Slot, Wall }
+
+// This many fallen bricks block the doorway, which ends the unloading.
+pub const collapse_at = 10
+
+pub type Ending = emptied | market | collapse
+
+pub data Ware { piece: Piece, pot: Pot, is_out: Bool = false }
+
+pub fn Ware.is_behind(self, slot: Slot) -> Bool {
+  not @is_out and area_of(slot).overlap(@piece.area()) > 0.0
+}
+
+pub type Kiln {
+  pub readonly firing: Firing,
+  pub readonly wall: Wall,
+  pub readonly wares: List<Ware>,
+  pub readonly ticks_left: Int,
+  // These follow from the wall. They're kept because they change seldom and are read often.
+  pub readonly draft: Draft,
+  exposures: List<Exposure>,
+}
+  claim every ware in @wares {
+    if ware.is_out { ware.pot.is_cool() }
+  }
+
+pub fn Kiln.new(firing: Firing) -> Kiln {
+  wall = Wall()
+  draft = draft_through(wall)
+  wares = firing.pieces().map(piece => Ware { piece, pot: Pot(piece.thickness, firing.heat) })
+  ticks_left = firing.minutes * ticks_per_minute
+  Kiln { firing, ticks_left, exposures: exposures_in(draft, wares), wall, wares, draft }
+}
+
+fn exposures_in(draft: Draft, wares: [Ware]) -> List<Exposure> {
+  wares.map(ware => draft.exposure(ware.piece.area()))
+}
+
+pub fn Kiln.ending(self) -> Ending? {
+  if @wares.all(ware => ware.is_out) { return :emptied }
+  if @wall.tally().fallen >= collapse_at { return :collapse }
+  if @ticks_left <= 0 { return :market }
+  none
+}
+
+pub fn Kiln.minutes_left(self) -> Int { @ticks_left.ceil_div(ticks_per_minute) }
+
+// The heat that this pot will lose in the next tick.
+pub fn Kiln.loss(self, index: Int) -> Int { @wares[index].pot.loss(@exposures[index]) }
+
+pub fn Kiln.pace(self, index: Int) -> Int { pace(@wares[index].pot.thickness, @loss(index)) }
+
+pub fn Kiln.bricks_in_front(self, index: Int) -> Int {
+  @wall.bricks.count(brick => brick.fate == :standing and @wares[index].is_behind(brick.slot))
+}
+
+pub fn Kiln.can_lift(self, index: Int) -> Bool {
+  ware = @wares[index]
+  not ware.is_out and ware.pot.is_cool() and @bricks_in_front(index) == 0
+}
+
+pub fn Kiln.pull(edit self, brick: Int) {
+  require @wall.is_standing(brick)
+
+  // A falling brick never touches a pot.
+  claim @wares == old @wares
+
+  @wall.pull(brick)
+  @draft = draft_through(@wall)
+  @exposures = exposures_in(@draft, @wares)
+}
+
+pub fn Kiln.lift(edit self, index: Int) {
+  proved require 0 <= index < @wares.size and @can_lift(index)
+  claim @wall == old @wall and @wares.size == old @wares.size and @wares[index].is_out
+  claim every i in 0..@wares.size { @wares[i].pot == (old @wares)[i].pot }
+
+  @wares[index].is_out = true
+}
+
+pub fn Kiln.tick(edit self) {
+  // Time alone never brings a brick down.
+  claim @wall == old @wall and @wares.size == old @wares.size
+
+  // No pot is harmed out of the blue, or once it's out of the kiln.
+  claim every i in 0..@wares.size {
+    was = (old @wares)[i]
+    if @wares[i].pot.condition != was.pot.condition {
+      not was.is_out and was.pot.is_warning() and was.pot.warned_ticks >= 30
+    }
+  }
+
+  @ticks_left -= 1
+  for i in 0..@wares.size {
+    if not @wares[i].is_out { @wares[i].pot.cool(@exposures[i]) }
+  }
+}
+
+// What would come of pulling a brick now: the bricks that would fall, and the pots that are within
+// their limit and would be taken over it.
+pub data Forecast { falling: List<Int>, shocked: List<Int> }
+
+pub fn Kiln.forecast(self, brick: Int) -> Forecast {
+  var after = copy self
+  after.pull(brick)
+  var shocked = List<Int>()
+  for i, ware in @wares {
+    can_be_harmed = not ware.is_out and ware.pot.condition != :cracked
+    if can_be_harmed and @pace(i) <= 100 < after.pace(i) { shocked.push(i) }
+  }
+
+  Forecast { falling: after.wall.fallen_since(@wall), shocked }
+}
