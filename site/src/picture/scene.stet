@@ -1,0 +1,41 @@
+// Puts the picture together, from the back to the front.
+import browser
+import ../rules/game { Game }
+import ../rules/geometry { Point }
+import ../rules/kiln { Kiln }
+import ./camera { frame_for }
+import ./glove { draw_glove, draw_route }
+import ./masonry { clip_to_door, draw_body, draw_chamber, draw_wall }
+import ./paint { fill_halo, glow, glow_color }
+import ./yard { draw_yard }
+
+// The sky begins to lighten this many ticks before market time.
+const dawn_ticks = 1600.0
+
+pub fn draw_scene(pen: CanvasRenderingContext2D, game: Game) {
+  (width, height) = (F64(pen.canvas.width), F64(pen.canvas.height))
+  frame = frame_for(width, height)
+  scale = width / frame.width
+
+  // From here on, lengths are in the wall's own units, and y counts upward.
+  pen.set_transform(scale, 0, 0, -scale, -frame.left * scale, frame.top() * scale)
+  pen.line_cap = :round
+  pen.line_join = :round
+  dawn = max(0.0, 1.0 - F64(game.kiln.ticks_left) / dawn_ticks)
+  draw_yard(pen, frame, dawn)
+  draw_body(pen, dawn)
+  draw_doorway(pen, game.kiln, dawn)
+  draw_route(pen, game.hand)
+  draw_glove(pen, game.hand.position(), 0.0)
+}
+
+fn draw_doorway(pen: CanvasRenderingContext2D, kiln: Kiln, dawn: F64) {
+  brightness =
+    glow(F64(kiln.wares.filter(it => not it.is_out).map(it => it.pot.degrees()).max() else 0))
+  fill_halo(pen, Point { x: 6.0, y: 4.0 }, 13.0, glow_color(brightness), 0.55 * brightness)
+  pen.save()
+  clip_to_door(pen)
+  draw_chamber(pen, brightness)
+  draw_wall(pen, kiln.wall, dawn)
+  pen.restore()
+}

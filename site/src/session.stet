@@ -1,0 +1,52 @@
+// The game that's being played, and what the player can do to it.
+import ./rules/game { Game }
+
+pub type Phase = ready | playing | paused | over
+
+// A slow frame counts for no more than this, so that the game never leaps ahead of the player.
+const longest_frame_ms = 100.0
+
+pub var game = Game(:first_light, new_seed())
+pub var phase = Phase.ready
+
+fn new_seed() -> Int { Random.below(1_000_000_000) }
+
+// The game's one button.
+pub fn press() {
+  match @phase {
+    :ready | :paused => @phase = :playing
+    :playing => _ = @game.press()
+    :over => {}
+  }
+}
+
+pub fn pause() {
+  if @phase == :playing { @phase = :paused }
+}
+
+fn advance(ms: F64) {
+  match @phase {
+    :ready => @game.wander(ms)
+    :playing => {
+      _ = @game.advance(ms)
+      if @game.kiln.ending() is not none { @phase = :over }
+    }
+    :paused | :over => {}
+  }
+}
+
+task run_frames {
+  var last_frame = await Window.next_frame()
+  loop {
+    now = await Window.next_frame()
+    advance(min(now - last_frame, longest_frame_ms))
+    last_frame = now
+  }
+}
+
+task pause_when_away {
+  loop {
+    await Window.wait_for(["blur"])
+    pause()
+  }
+}

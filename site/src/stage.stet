@@ -1,0 +1,34 @@
+// The canvas that the kiln is drawn on.
+import browser
+import ./picture/scene { draw_scene }
+import ./session
+
+// Gives the canvas one pixel for each of the screen's, up to twice its size on the page.
+fn fit_to_screen(canvas: HTMLCanvasElement) {
+  density = min(window.device_pixel_ratio, 2.0)
+  width = (F64(canvas.client_width) * density).round().to_int_clamped(1, 8000)
+  height = (F64(canvas.client_height) * density).round().to_int_clamped(1, 8000)
+  if canvas.width != width { canvas.width = width }
+  if canvas.height != height { canvas.height = height }
+}
+
+fn keep_painted(canvas: HTMLCanvasElement) {
+  pen = canvas.get_context("2d") else return
+  loop {
+    fit_to_screen(canvas)
+    draw_scene(pen, session.game)
+    _ = await Window.next_frame()
+  }
+}
+
+pub view Stage() {
+  <div class="stage">
+    <canvas
+      id="kiln"
+      role="img"
+      aria-label="A kiln with a door of loose bricks, and a gloved hand moving over them"
+      on.pointerdown={if event.button == 0 { session.press() }}
+      on.mount={await keep_painted(element)}
+    ></canvas>
+  </div>
+}
