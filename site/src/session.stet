@@ -9,6 +9,8 @@ const longest_frame_ms = 100.0
 pub var game = Game(:first_light, new_seed())
 pub var phase = Phase.ready
 
+pub live forecast = @game.forecast()
+
 fn new_seed() -> Int { Random.below(1_000_000_000) }
 
 // The game's one button.

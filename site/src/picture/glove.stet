@@ -1,8 +1,10 @@
-// The gloved hand, and the route that it's about to take.
+// The gloved hand, the brick that it would pull and the route that it's about to take.
 import browser
-import ../rules/geometry { Point }
+import ../rules/geometry { Area, Point, area_of }
 import ../rules/hand { Hand }
-import ./paint { fill_oval, mix, stroke, trace_line }
+import ../rules/kiln { Forecast }
+import ../rules/wall { Wall }
+import ./paint { fill_area, fill_oval, mix, stroke, trace_line }
 
 const leather = "#e9b44c"
 const seam = "#4a2c12"
@@ -22,6 +24,24 @@ pub fn draw_route(pen: CanvasRenderingContext2D, hand: Hand) {
     fill_oval(pen, stop.x, stop.y, 0.12, 0.12, chalk)
     from = stop
   }
+}
+
+pub fn draw_aim(pen: CanvasRenderingContext2D, wall: Wall, brick: Int, forecast: Forecast) {
+  for falling in forecast.falling {
+    place = area_of(wall.bricks[falling].slot)
+    fill_area(pen, place, "rgb(255 60 70 / 0.45)", radius: 0.1)
+    at = place.middle()
+    trace_line(pen, [(at.x - 0.22, at.y + 0.12), (at.x, at.y - 0.14), (at.x + 0.22, at.y + 0.12)])
+    stroke(pen, "#ffffff", 0.09)
+  }
+
+  is_safe = forecast.falling.is_empty() and forecast.shocked.is_empty()
+  fill_area(pen, area_of(wall.bricks[brick].slot), "rgb(255 250 235 / 0.25)", radius: 0.1)
+  stroke(
+    pen,
+    if is_safe { "#fffaeb" } else if forecast.falling.is_empty() { "#ffd23f" } else { "#ff4d5e" },
+    0.1,
+  )
 }
 
 // The fingertips rest on `at`. `grip` runs from 0, for an open hand, to 1, for a fist.

@@ -6,6 +6,7 @@ import ../rules/geometry { Area, Point, area_of }
 import ../rules/wall { Wall, courses, door_width, last_full_course }
 import ./paint {
   Color, fill_area, fill_box, fill_halo, fill_oval, glow_color, noise, ramp, rgb, stroke,
+  trace_line,
 }
 
 // The arch over the door is part of a circle, which meets the jambs at the top of the last full
@@ -25,15 +26,16 @@ fn trace_body(pen: CanvasRenderingContext2D) {
   pen.close_path()
 }
 
-// Until the pen is restored, it draws only inside the doorway.
-pub fn clip_to_door(pen: CanvasRenderingContext2D) {
-  pen.begin_path()
+// The doorway's top corners step in with the courses.
+pub fn trace_door(pen: CanvasRenderingContext2D) {
+  var left_side: List<(F64, F64)> = [(0.0, 0.0)]
   for course in last_full_course..courses {
-    inset = course - last_full_course
-    pen.rect(inset, 0, door_width - 2 * inset, course + 1)
+    (inset, top) = (F64(course - last_full_course), F64(course + 1))
+    left_side.extend([(inset, top - 1.0), (inset, top)])
   }
 
-  pen.clip()
+  trace_line(pen, left_side + left_side.reversed().map(((x, y)) => (F64(door_width) - x, y)))
+  pen.close_path()
 }
 
 pub fn draw_body(pen: CanvasRenderingContext2D, dawn: F64) {
@@ -99,7 +101,7 @@ pub fn draw_chamber(pen: CanvasRenderingContext2D, brightness: F64) {
       fill_box(pen, x, top - 3.0, 0.35, 3.0, light.darker(0.68).css())
     }
 
-    fill_box(pen, 0.0, top - 0.22, 12.0, 0.22, light.toward(rgb(0x8a7668), 0.4).darker(0.45).css())
+    fill_box(pen, 0.0, top - 0.22, 12.0, 0.22, light.toward(rgb(0x8a7668), 0.4).darker(0.3).css())
   }
 }
 

@@ -97,3 +97,21 @@ pub fn fill_halo(pen: CanvasRenderingContext2D, at: Point, radius: F64, color: C
   pen.fill_style = light
   pen.fill_rect(at.x - radius, at.y - radius, radius * 2.0, radius * 2.0)
 }
+
+// A few words on a dark plate, centered on `at`.
+pub fn draw_tag(pen: CanvasRenderingContext2D, at: Point, words: Str, color: Color) {
+  pen.save()
+  pen.translate(at.x, at.y)
+
+  // Text needs y to count downward, and browsers draw very small fonts badly.
+  pen.scale(0.02, -0.02)
+  pen.font = "600 19px system-ui, sans-serif"
+  pen.text_align = :center
+  pen.text_baseline = :middle
+  width = pen.measure_text(words).width + 18.0
+  plate = Area { left: -width / 2.0, bottom: -14.0, width, height: 28.0 }
+  fill_area(pen, plate, "rgb(24 15 19 / 0.85)", radius: 14.0)
+  pen.fill_style = color.css()
+  pen.fill_text(words, 0, 1)
+  pen.restore()
+}

@@ -2,17 +2,18 @@
 import browser
 import ../rules/game { Game }
 import ../rules/geometry { Point }
-import ../rules/kiln { Kiln }
+import ../rules/kiln { Forecast, Kiln }
 import ./camera { frame_for }
-import ./glove { draw_glove, draw_route }
-import ./masonry { clip_to_door, draw_body, draw_chamber, draw_wall }
-import ./paint { fill_halo, glow, glow_color }
+import ./glove { draw_aim, draw_glove, draw_route }
+import ./masonry { draw_body, draw_chamber, draw_wall, trace_door }
+import ./paint { fill_halo, glow, glow_color, stroke }
+import ./wares { draw_chalk_marks, draw_hidden_pots, draw_pot_marks, draw_shelved_pots }
 import ./yard { draw_yard }
 
 // The sky begins to lighten this many ticks before market time.
 const dawn_ticks = 1600.0
 
-pub fn draw_scene(pen: CanvasRenderingContext2D, game: Game) {
+pub fn draw_scene(pen: CanvasRenderingContext2D, game: Game, forecast: Forecast, ms: F64) {
   (width, height) = (F64(pen.canvas.width), F64(pen.canvas.height))
   frame = frame_for(width, height)
   scale = width / frame.width
@@ -25,8 +26,10 @@ pub fn draw_scene(pen: CanvasRenderingContext2D, game: Game) {
   draw_yard(pen, frame, dawn)
   draw_body(pen, dawn)
   draw_doorway(pen, game.kiln, dawn)
+  if game.target() is :brick(brick) { draw_aim(pen, game.kiln.wall, brick, forecast) }
   draw_route(pen, game.hand)
   draw_glove(pen, game.hand.position(), 0.0)
+  draw_pot_marks(pen, game.kiln, forecast, ms)
 }
 
 fn draw_doorway(pen: CanvasRenderingContext2D, kiln: Kiln, dawn: F64) {
@@ -34,8 +37,15 @@ fn draw_doorway(pen: CanvasRenderingContext2D, kiln: Kiln, dawn: F64) {
     glow(F64(kiln.wares.filter(it => not it.is_out).map(it => it.pot.degrees()).max() else 0))
   fill_halo(pen, Point { x: 6.0, y: 4.0 }, 13.0, glow_color(brightness), 0.55 * brightness)
   pen.save()
-  clip_to_door(pen)
+  trace_door(pen)
+  stroke(pen, "#24141a", 0.2)
+  pen.clip()
   draw_chamber(pen, brightness)
+  trace_door(pen)
+  for width in [0.4, 0.9, 1.5] { stroke(pen, "rgb(10 4 8 / 0.16)", width) }
+  draw_shelved_pots(pen, kiln)
   draw_wall(pen, kiln.wall, dawn)
   pen.restore()
+  draw_hidden_pots(pen, kiln)
+  draw_chalk_marks(pen, kiln)
 }

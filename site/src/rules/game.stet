@@ -2,7 +2,7 @@
 import ./firings { Firing }
 import ./geometry { Point, area_of }
 import ./hand { Hand, Lure }
-import ./kiln { Kiln }
+import ./kiln { Forecast, Kiln }
 import ./pot { Condition, ticks_per_minute }
 import ./wall { Slot }
 
@@ -59,6 +59,15 @@ pub fn Game.target(self) -> Target {
   if brick is some(index) { return :brick(index) }
   ware = @kiln.wares.find_where(it => not it.is_out and it.piece.area().has(place))
   if ware is some(index) { :pot(index) } else { :nothing }
+}
+
+// What a press would do to the wall and the pots.
+pub fn Game.forecast(self) -> Forecast {
+  if @target() is :brick(index) {
+    @kiln.forecast(index)
+  } else {
+    Forecast { falling: [], shocked: [] }
+  }
 }
 
 pub fn Game.press(edit self) -> List<Event> {
