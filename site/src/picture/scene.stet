@@ -3,6 +3,7 @@ import browser
 import ../rules/game { Game }
 import ../rules/geometry { Point }
 import ../rules/kiln { Forecast, Kiln }
+import ./air { draw_draft }
 import ./camera { frame_for }
 import ./glove { draw_aim, draw_glove, draw_route }
 import ./masonry { draw_body, draw_chamber, draw_wall, trace_door }
@@ -25,14 +26,14 @@ pub fn draw_scene(pen: CanvasRenderingContext2D, game: Game, forecast: Forecast,
   dawn = max(0.0, 1.0 - F64(game.kiln.ticks_left) / dawn_ticks)
   draw_yard(pen, frame, dawn)
   draw_body(pen, dawn)
-  draw_doorway(pen, game.kiln, dawn)
+  draw_doorway(pen, game.kiln, dawn, ms)
   if game.target() is :brick(brick) { draw_aim(pen, game.kiln.wall, brick, forecast) }
   draw_route(pen, game.hand)
   draw_glove(pen, game.hand.position(), 0.0)
   draw_pot_marks(pen, game.kiln, forecast, ms)
 }
 
-fn draw_doorway(pen: CanvasRenderingContext2D, kiln: Kiln, dawn: F64) {
+fn draw_doorway(pen: CanvasRenderingContext2D, kiln: Kiln, dawn: F64, ms: F64) {
   brightness =
     glow(F64(kiln.wares.filter(it => not it.is_out).map(it => it.pot.degrees()).max() else 0))
   fill_halo(pen, Point { x: 6.0, y: 4.0 }, 13.0, glow_color(brightness), 0.55 * brightness)
@@ -47,5 +48,6 @@ fn draw_doorway(pen: CanvasRenderingContext2D, kiln: Kiln, dawn: F64) {
   draw_wall(pen, kiln.wall, dawn)
   pen.restore()
   draw_hidden_pots(pen, kiln)
+  draw_draft(pen, kiln.draft, brightness, ms)
   draw_chalk_marks(pen, kiln)
 }
