@@ -1,4 +1,5 @@
 // The game that's being played, and what the player can do to it.
+import ./journal { Journal }
 import ./rules/game { Game }
 
 pub type Phase = ready | playing | paused | over
@@ -7,6 +8,7 @@ pub type Phase = ready | playing | paused | over
 const longest_frame_ms = 100.0
 
 pub var game = Game(:first_light, new_seed())
+pub var journal = Journal {}
 pub var phase = Phase.ready
 
 pub live forecast = @game.forecast()
@@ -17,7 +19,7 @@ fn new_seed() -> Int { Random.below(1_000_000_000) }
 pub fn press() {
   match @phase {
     :ready | :paused => @phase = :playing
-    :playing => _ = @game.press()
+    :playing => @journal.record(@game.press())
     :over => {}
   }
 }
@@ -27,10 +29,11 @@ pub fn pause() {
 }
 
 fn advance(ms: F64) {
+  if @phase != :paused { @journal.now_ms += ms }
   match @phase {
     :ready => @game.wander(ms)
     :playing => {
-      _ = @game.advance(ms)
+      @journal.record(@game.advance(ms))
       if @game.kiln.ending() is not none { @phase = :over }
     }
     :paused | :over => {}

@@ -15,9 +15,9 @@ fn fit_to_screen(canvas: HTMLCanvasElement) {
 fn keep_painted(canvas: HTMLCanvasElement) {
   pen = canvas.get_context("2d") else return
   loop {
-    ms = await Window.next_frame()
+    _ = await Window.next_frame()
     fit_to_screen(canvas)
-    draw_scene(pen, session.game, session.forecast, ms)
+    draw_scene(pen, session.game, session.forecast, session.journal)
   }
 }
 

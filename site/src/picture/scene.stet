@@ -1,20 +1,22 @@
 // Puts the picture together, from the back to the front.
 import browser
+import ../journal { Journal }
 import ../rules/game { Game }
 import ../rules/geometry { Point }
 import ../rules/kiln { Forecast, Kiln }
 import ./air { draw_draft }
 import ./camera { frame_for }
+import ./foreground { draw_captions, draw_foreground }
 import ./glove { draw_aim, draw_glove, draw_route }
 import ./masonry { draw_body, draw_chamber, draw_wall, trace_door }
-import ./paint { fill_halo, glow, glow_color, stroke }
+import ./paint { ease, fill_halo, glow, glow_color, stroke }
 import ./wares { draw_chalk_marks, draw_hidden_pots, draw_pot_marks, draw_shelved_pots }
 import ./yard { draw_yard }
 
 // The sky begins to lighten this many ticks before market time.
 const dawn_ticks = 1600.0
 
-pub fn draw_scene(pen: CanvasRenderingContext2D, game: Game, forecast: Forecast, ms: F64) {
+pub fn draw_scene(pen: CanvasRenderingContext2D, game: Game, forecast: Forecast, journal: Journal) {
   (width, height) = (F64(pen.canvas.width), F64(pen.canvas.height))
   frame = frame_for(width, height)
   scale = width / frame.width
@@ -26,11 +28,18 @@ pub fn draw_scene(pen: CanvasRenderingContext2D, game: Game, forecast: Forecast,
   dawn = max(0.0, 1.0 - F64(game.kiln.ticks_left) / dawn_ticks)
   draw_yard(pen, frame, dawn)
   draw_body(pen, dawn)
-  draw_doorway(pen, game.kiln, dawn, ms)
+  draw_doorway(pen, game.kiln, dawn, journal.now_ms)
+  draw_foreground(pen, game.kiln, journal, dawn)
+  if game.kiln.ending() is none { draw_hand(pen, game, forecast, journal) }
+  draw_pot_marks(pen, game.kiln, forecast, journal.now_ms)
+  draw_captions(pen, game.kiln, journal)
+}
+
+fn draw_hand(pen: CanvasRenderingContext2D, game: Game, forecast: Forecast, journal: Journal) {
   if game.target() is :brick(brick) { draw_aim(pen, game.kiln.wall, brick, forecast) }
   draw_route(pen, game.hand)
-  draw_glove(pen, game.hand.position(), 0.0)
-  draw_pot_marks(pen, game.kiln, forecast, ms)
+  grip = journal.seconds_since_press().map(seconds => 1.0 - ease(seconds / 0.35)) else 0.0
+  draw_glove(pen, game.hand.position(), grip)
 }
 
 fn draw_doorway(pen: CanvasRenderingContext2D, kiln: Kiln, dawn: F64, ms: F64) {

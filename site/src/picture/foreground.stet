@@ -1,0 +1,164 @@
+// Everything that has left the kiln: the stacked bricks, the rubble and the pots on the bench.
+import browser
+import math { pi }
+import ../journal { Journal }
+import ../rules/geometry { Area, Point, area_of }
+import ../rules/kiln { Kiln, Ware }
+import ../rules/pot { Condition }
+import ./masonry { draw_brick }
+import ./paint { draw_tag, ease, fill_box, fill_halo, fill_oval, mix, noise, rgb }
+import ./pottery { draw_pot }
+import ./wares { foot_of }
+
+const bench_top = -3.25
+const gravity = 34.0
+
+pub fn draw_foreground(pen: CanvasRenderingContext2D, kiln: Kiln, journal: Journal, dawn: F64) {
+  var stacked = 0
+  for entry in journal.entries {
+    seconds = journal.seconds_since(entry)
+    match entry.event {
+      :pulled(brick) => {
+        draw_pulled(pen, area_of(kiln.wall.bricks[brick].slot), brick, stacked, seconds, dawn)
+        stacked += 1
+      }
+      :fell(brick) => draw_fallen(pen, area_of(kiln.wall.bricks[brick].slot), brick, seconds, dawn)
+      else => {}
+    }
+  }
+
+  draw_bench(pen)
+  for entry in journal.entries {
+    if entry.event is :lifted(index) {
+      place = Point { x: 6.0 + (F64(index) - F64(kiln.wares.size - 1) / 2.0) * 2.1, y: bench_top }
+      draw_lifted(pen, kiln.wares[index], place, journal.seconds_since(entry))
+    }
+  }
+}
+
+fn draw_loose_brick(
+  pen: CanvasRenderingContext2D,
+  at: Point,
+  width: F64,
+  size: F64,
+  turn: F64,
+  brick: Int,
+  dawn: F64,
+) {
+  pen.save()
+  pen.translate(at.x, at.y)
+  pen.rotate(turn)
+  pen.scale(size, size)
+  draw_brick(pen, Area { left: -width / 2.0, bottom: -0.5, width, height: 1.0 }, brick, dawn)
+  pen.restore()
+}
+
+// A pulled brick is tossed onto one of two stacks, one on each side of the kiln.
+fn draw_pulled(
+  pen: CanvasRenderingContext2D,
+  from: Area,
+  brick: Int,
+  stacked: Int,
+  seconds: F64,
+  dawn: F64,
+) {
+  (column, row) = (F64(stacked / 2 % 3), F64(stacked / 6))
+  out = 7.6 + column * 1.02 + noise(stacked, 50) * 0.1
+  place = Point { x: if stacked % 2 == 0 { 6.0 - out } else { 6.0 + out }, y: row * 0.48 - 0.7 }
+  share = ease(seconds / 0.6)
+  at = from.middle().toward(place, share)
+  lift = (share * pi).sin()
+  size = mix(1.0, 0.5, share) + 0.25 * lift
+  draw_loose_brick(
+    pen,
+    Point { x: at.x, y: at.y + lift * 1.5 },
+    from.width,
+    size,
+    lift * 0.5,
+    brick,
+    dawn,
+  )
+}
+
+// A fallen brick drops to the ground, and breaks there in a puff of dust.
+fn draw_fallen(pen: CanvasRenderingContext2D, from: Area, brick: Int, seconds: F64, dawn: F64) {
+  start = from.middle()
+  rest = Point { x: start.x + (noise(brick, 51) - 0.5) * 2.0, y: -0.35 - noise(brick, 52) * 0.6 }
+  fall_seconds = (2.0 * (start.y - rest.y) / gravity).sqrt()
+  turn = (noise(brick, 53) - 0.5) * 1.6
+  if seconds < fall_seconds {
+    share = seconds / fall_seconds
+    at = Point { x: mix(start.x, rest.x, share), y: mix(start.y, rest.y, share * share) }
+    draw_loose_brick(pen, at, from.width, mix(1.0, 0.7, share), turn * share, brick, dawn)
+    return
+  }
+
+  settling = min(1.0, (seconds - fall_seconds) / 0.7)
+  for side in [-1.0, 1.0] {
+    at = Point { x: rest.x + side * (0.3 + 0.2 * settling.sqrt()), y: rest.y }
+    draw_loose_brick(
+      pen,
+      at,
+      from.width / 2.0,
+      0.7,
+      turn + side * 0.4 * settling,
+      brick,
+      dawn * 0.3,
+    )
+  }
+
+  if settling < 1.0 {
+    fill_halo(pen, rest, 1.0 + 1.6 * settling, rgb(0xcdb59a), 0.8 * (1.0 - settling))
+  }
+}
+
+fn draw_bench(pen: CanvasRenderingContext2D) {
+  for x in [-0.7, 12.2] { fill_box(pen, x, bench_top - 1.6, 0.5, 1.6, "#3a2418") }
+  fill_box(pen, -1.6, bench_top - 0.62, 15.2, 0.5, "#5d3a22")
+  fill_box(pen, -1.6, bench_top - 0.14, 15.2, 0.42, "#8a5c36")
+  fill_box(pen, -1.6, bench_top - 0.17, 15.2, 0.05, "#b07c4c")
+}
+
+pub table condition_hex(condition: Condition) -> Int {
+  :whole   => 0x8ff0c0
+  :crazed  => 0xffd23f
+  :cracked => 0xff7b86
+}
+
+// A lifted pot is held up for a look on its way to the bench.
+fn draw_lifted(pen: CanvasRenderingContext2D, ware: Ware, place: Point, seconds: F64) {
+  share = ease((seconds - 0.55) / 0.6)
+  at = foot_of(ware).toward(place, share)
+  size = mix(1.0 + 0.3 * ease(seconds / 0.25), 0.7, share)
+  color = rgb(condition_hex(ware.pot.condition))
+  if share < 1.0 {
+    fill_halo(pen, Point { x: at.x, y: at.y + size }, 3.0, color, 0.6 * (1.0 - share))
+  }
+
+  fill_oval(pen, place.x, place.y, 0.7 * share, 0.12 * share, "rgb(0 0 0 / 0.35)")
+  pen.save()
+  pen.translate(at.x, at.y)
+  pen.scale(size, size)
+  draw_pot(pen, ware)
+  pen.restore()
+  draw_tag(pen, Point { x: at.x, y: at.y - 0.42 }, ware.pot.condition.name, color)
+}
+
+// Words that float up from a pot when something happens to it.
+pub fn draw_captions(pen: CanvasRenderingContext2D, kiln: Kiln, journal: Journal) {
+  for entry in journal.entries {
+    seconds = journal.seconds_since(entry)
+    if seconds > 1.6 { continue }
+    (index, words, hex) = match entry.event {
+      :harmed(ware, condition) => (ware, "{condition.name}!", condition_hex(condition))
+      :too_hot(ware) => (ware, "too hot to hold", 0xffb347)
+      :hemmed_in(ware) => (ware, "bricks in the way", 0xf6e7d0)
+      else => continue
+    }
+
+    at = kiln.wares[index].piece.area().middle()
+    pen.global_alpha = min(1.0, (1.6 - seconds) * 3.0)
+    draw_tag(pen, Point { x: at.x, y: at.y + 0.3 + seconds * 0.7 }, words, rgb(hex))
+    pen.global_alpha = 1
+  }
+}
