@@ -3,14 +3,14 @@ import browser
 import math { pi }
 import ../rules/draft { Draft, Stream }
 import ../rules/geometry { Point }
-import ./paint { fill_halo, noise, ramp, rgb, stroke, trace_line }
+import ./paint { ease, fill_halo, mix, noise, ramp, rgb }
 
-const wisp_ms = 1900.0
-const most_wisps = 70
+const wisp_ms = 2200.0
+const most_wisps = 48
 
 pub fn draw_draft(pen: CanvasRenderingContext2D, draft: Draft, brightness: F64, ms: F64) {
   total = draft.streams.sum(stream => stream.strength)
-  for wisp in 0..(total.sqrt() * 7.0).ceil().to_int_clamped(0, most_wisps) {
+  for wisp in 0..(total.sqrt() * 5.0).ceil().to_int_clamped(0, most_wisps) {
     // Each time that a wisp starts over, it picks a stream by strength.
     age = ms / wisp_ms + noise(wisp, 40)
     trip = wisp + most_wisps * age.floor().to_int_clamped(0, 1_000_000)
@@ -31,21 +31,27 @@ fn stream_at(streams: [Stream], strength: F64) -> Stream? {
   none
 }
 
+// A wisp is a ribbon along its stream, which tapers at both ends.
 fn draw_wisp(pen: CanvasRenderingContext2D, stream: Stream, trip: Int, progress: F64) {
-  tail = 1.3 / stream.inlet.distance_to(stream.outlet)
-  points =
-    List.filled_by(6, i => wisp_point(stream, trip, max(0.0, progress - tail * F64(i) / 5.0)))
-  color = ramp([0x6fd0ff, 0xa8e2ff, 0xfff0d0, 0xffa040], progress)
-  alpha = min(1.0, 2.5 * (progress * pi).sin())
-  trace_line(pen, points)
-  stroke(pen, color.css(alpha: 0.16 * alpha), 0.22)
-  stroke(pen, color.css(alpha: 0.75 * alpha), 0.055)
+  length = 2.6 / stream.inlet.distance_to(stream.outlet)
+  spine = List.filled_by(11, i => {
+    wisp_point(stream, trip, (progress * (1.0 + length) - length * F64(i) / 10.0).clamp(0.0, 1.0))
+  })
+
+  color = ramp([0x4fc0ff, 0x8fdaff, 0xffe0b0, 0xff9a3a], progress)
+  for (width, alpha) in [(0.24, 0.1), (0.04, 0.6)] {
+    pen.begin_path()
+    for i, (x, y) in spine { pen.line_to(x - width * (F64(i) * pi / 10.0).sin(), y) }
+    for i, (x, y) in reverse spine { pen.line_to(x + width * (F64(i) * pi / 10.0).sin(), y) }
+    pen.fill_style = color.css(alpha: alpha * min(1.0, 2.0 * (progress * pi).sin()))
+    pen.fill()
+  }
 }
 
 fn wisp_point(stream: Stream, trip: Int, progress: F64) -> (F64, F64) {
-  at = stream.inlet.toward(stream.outlet, progress)
-  sway = (progress * 7.0 + noise(trip, 42) * 6.0).sin() * 0.16
-  (at.x + sway + (noise(trip, 43) - 0.5) * 1.1, at.y + (noise(trip, 44) - 0.5) * 0.5)
+  x = mix(stream.inlet.x, stream.outlet.x, ease(progress))
+  y = mix(stream.inlet.y - 0.3, stream.outlet.y + 0.5, progress)
+  (x + (y * 1.9 + noise(trip, 42) * 6.0).sin() * 0.16 + (noise(trip, 43) - 0.5) * 1.1, y)
 }
 
 // Sparks drift up from any gap while the kiln still glows.
