@@ -2,16 +2,34 @@
 
 @palette { color: #e9a23b; gray: warm }
 
-.game {
-  display: grid;
-  height: 100dvh;
+:root {
+  --font-heading: "Iowan Old Style", "Palatino Linotype", Palatino, Georgia, serif;
+  --soot: #1a1316;
+  --ash: #2b2125;
+  --cream: #f6e7d0;
+  --faint: #bba897;
+  --ember: #f0ab45;
+  --whole: #8ff0c0;
+  --crazed: #ffd23f;
+  --cracked: #ff7b86;
 }
 
-.stage {
-  position: relative;
-  min-width: 0;
-  min-height: 0;
+body { background: var(--soot) }
+
+.whole { color: var(--whole) }
+.crazed { color: var(--crazed) }
+.cracked { color: var(--cracked) }
+
+/* The frame */
+
+.game {
+  display: grid;
+  grid-template: minmax(0, 1fr) / minmax(0, 1fr) 23rem;
+  height: 100dvh;
+  color: var(--cream);
 }
+
+.stage { position: relative }
 
 .stage > canvas {
   position: absolute;
@@ -21,4 +39,102 @@
   touch-action: manipulation;
   user-select: none;
   -webkit-tap-highlight-color: transparent;
+}
+
+.curtain {
+  position: absolute;
+  inset: 0;
+  display: grid;
+  place-content: center;
+  margin: 0;
+  background: rgb(20 12 16 / 0.55);
+  font: 2.5rem var(--font-heading);
+  pointer-events: none;
+}
+
+.panel {
+  display: flex;
+  flex-direction: column;
+  gap: 0.85rem;
+  padding: 1.1rem 1.25rem;
+  background: var(--soot);
+}
+
+.panel > header { display: flex; align-items: center; min-height: 2.25rem }
+.panel h1 { flex: 1; margin: 0; font-size: 1.5rem; color: var(--ember) }
+.panel p { margin: 0 }
+.details { flex: 1; min-height: 0; overflow-y: auto }
+
+#press {
+  flex: none;
+  height: 3.25rem;
+  border: 0;
+  background: var(--ember);
+  color: #2a1505;
+  font-size: 1.1rem;
+  font-weight: 600;
+  touch-action: manipulation;
+  user-select: none;
+}
+
+/* The gauges */
+
+.clock { display: grid; grid-template-columns: auto 1fr; align-items: baseline; gap: 0.35rem }
+.clock strong { font: 2rem/1 var(--font-heading); font-variant-numeric: lining-nums tabular-nums }
+.clock span { justify-self: end; color: var(--faint) }
+.clock progress { grid-column: 1 / -1; width: 100% }
+.clock.late :is(strong, span) { color: var(--cracked) }
+
+.wares { display: grid; gap: 0.35rem; margin: 0; padding: 0; list-style: none }
+
+.wares li {
+  display: grid;
+  grid-template-columns: 2.6rem minmax(0, 1fr) auto;
+  align-items: center;
+  gap: 0.6rem;
+  min-height: 3.9rem;
+  margin: 0;
+  padding: 0.35rem 0.6rem;
+  border-radius: 0.5rem;
+  background: var(--ash);
+}
+
+.wares li.out { background: none; box-shadow: inset 0 0 0 1px var(--ash) }
+.wares li.strained { background: #4d1a22; box-shadow: inset 0 0 0 1px var(--cracked) }
+.wares .name { font-weight: 600 }
+.wares .name small { font-weight: 400; color: var(--faint) }
+.wares .state { font-size: 0.78rem; color: var(--faint) }
+.wares .strained .state { color: #ffd0d4; font-weight: 600 }
+.wares .figures { display: grid; justify-items: end; min-width: 3rem; font-variant-numeric: tabular-nums }
+.portrait { width: 100% }
+
+.pace {
+  height: 0.35rem;
+  margin: 0.15rem 0;
+  border-radius: 1rem;
+  background: linear-gradient(to right, #120c0f 66%, var(--cream) 0 67.5%, #5a222a 0);
+}
+
+.pace > div { height: 100%; border-radius: inherit; background: #6fc8ff; transition: width 0.25s }
+.strained .pace > div { background: var(--cracked) }
+
+.tally { display: grid; grid-template-columns: repeat(3, 1fr); margin: 0; text-align: center }
+.tally > div { display: block }
+.tally dt { font-size: 0.78rem; color: var(--faint) }
+.tally dd { margin: 0; font-size: 1.3rem; font-variant-numeric: tabular-nums }
+.tally small { font-size: 0.78rem; color: var(--faint) }
+
+/* On a tall screen the panel goes under the picture, and on a small one it's packed tighter. */
+
+@media (max-aspect-ratio: 1) {
+  .game { grid-template: min(54dvh, 120vw) minmax(0, 1fr) / minmax(0, 1fr) }
+}
+
+@media (max-width: 600px), (max-height: 520px) {
+  .panel { gap: 0.45rem; padding: 0.4rem 0.85rem 0.7rem }
+  .panel h1 { font-size: 1.2rem }
+  .clock strong { font-size: 1.3rem }
+  .tally > div { display: flex; justify-content: center; align-items: baseline; gap: 0.35rem }
+  .tally dd { font-size: 1rem }
+  #press { height: 2.9rem }
 }

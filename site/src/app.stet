@@ -1,8 +1,73 @@
+import icons { Icon }
+import widgets/shortcuts
+import ./gauges { BrickCount, MarketClock, WareList }
 import ./session
 import ./stage { Stage }
+import ./words { press_label }
+
+type Shortcut = press | pause
+
+const commands: List<shortcuts.Command<Shortcut>> = [
+  shortcuts.Command { id: :press, label: "Pull a brick, or lift a pot", keys: "space" },
+  shortcuts.Command { id: :pause, label: "Pause", keys: "p" },
+]
+
+fn run(shortcut: Shortcut) {
+  match shortcut {
+    :press => session.press()
+    :pause => session.toggle_pause()
+  }
+}
 
 view Page() {
-  <main class="game dark" on.keydown.space.prevent={if not event.repeat { session.press() }}>
+  var listener = shortcuts.Listener()
+
+  <main
+    class="game dark"
+    on.keydown={if @listener.press(event, commands) is some(id) and not event.repeat { run(id) }}
+  >
     <Stage/>
+    <aside class="panel">
+      <Heading/>
+      <MarketClock kiln={session.game.kiln}/>
+      <div class="details">
+        <WareList kiln={session.game.kiln}/>
+      </div>
+      <BrickCount kiln={session.game.kiln}/>
+      <PressButton/>
+    </aside>
   </main>
+}
+
+view Heading() {
+  <header>
+    <h1>"Unbricking the Kiln"</h1>
+    if session.phase == :playing {
+      <button class="ghost icon" aria-label="Pause" on.click={session.pause()}>
+        <Icon name={icons.pause}/>
+      </button>
+    } else if session.phase == :paused {
+      <button class="ghost icon" aria-label="Start over" on.click={session.start_over()}>
+        <Icon name={icons.rotate_ccw}/>
+      </button>
+    }
+  </header>
+}
+
+// Timing matters, so a pointer acts as it goes down. A click with no count comes from a keyboard.
+view PressButton() {
+  <button
+    id="press"
+    class="primary"
+    disabled={session.phase == :over}
+    on.pointerdown={if event.button == 0 { session.press() }}
+    on.click={if event.click_count == 0 { session.press() }}
+  >
+    match session.phase {
+      :ready => "Start unbricking"
+      :playing => "{press_label(session.game.kiln, session.game.target(), session.forecast)}"
+      :paused => "Carry on"
+      :over => "Off to market"
+    }
+  </button>
 }

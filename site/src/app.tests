@@ -1,5 +1,82 @@
-import test_tabs { css, open_tab }
+import test_tabs { BrowserTab, css, open_tab, wait }
 
-test "the page opens on the kiln" with test_tabs {
-  expect open_tab("/").is_visible(css("canvas#kiln"))
+with test_tabs
+
+fn open_game() -> BrowserTab {
+  tab = open_tab("/")
+  tab.set_frame_rate(10)
+  tab
+}
+
+fn tally(tab: BrowserTab) -> List<Text> { tab.texts(css(".tally dd")) }
+
+fn clock(tab: BrowserTab) -> List<Text> { tab.texts(css(".clock strong, .clock span")) }
+
+test "the clock waits for the first press, which pulls nothing" {
+  tab = open_game()
+  wait(3s)
+  expect clock(tab) == ["6:00", "120 min to market"]
+  tab.click("Start unbricking")
+  wait(3500ms)
+  expect clock(tab) == ["6:03", "117 min to market"]
+  expect tally(tab) == ["67", "0", "0 of 10"]
+}
+
+test "each pot is listed with its thickness, its heat and its limit" {
+  tab = open_game()
+  tab.press("space")
+  expect tab.texts(css(".wares .name"))
+    == ["Celadon bowl 3 mm", "Cobalt jug 5 mm", "Honey teapot 7 mm"]
+  wait(10050ms)
+
+  // Each is at 20 + 680 * (1 - 90 / (10,000 * (mm + 12))) ^ 100, rounded up.
+  expect tab.texts(css(".wares .degrees")) == ["661°", "665°", "669°"]
+  expect tab.texts(css(".wares .state"))[0] == "Losing 3° a minute, can bear 40°"
+}
+
+test "the space bar, the picture and the button each pull exactly one brick" {
+  way = each("space", "picture", "button", "enter")
+  tab = open_game()
+  tab.click("Start unbricking")
+  match way {
+    "picture" => tab.click(css("#kiln"))
+    "button" => tab.click("Pull the brick")
+    else => tab.press_in(css("#press"), way)
+  }
+
+  expect tally(tab) == ["66", "1", "0 of 10"]
+}
+
+test "a pause stops the clock, and the press that ends it pulls nothing" {
+  tab = open_game()
+  tab.press("space")
+  wait(2500ms)
+  tab.press("p")
+  wait(5s)
+  expect tab.is_visible("Carry on") and clock(tab)[0] == "6:02"
+  tab.press("space")
+  wait(1s)
+  expect clock(tab)[0] == "6:03" and tally(tab)[1] == "0"
+}
+
+test "leaving the tab pauses the game" {
+  tab = open_game()
+  tab.press("space")
+  tab.hide()
+  wait(10s)
+  tab.show()
+  wait(2s)
+  expect tab.is_visible("Carry on") and clock(tab)[0] == "6:00"
+}
+
+test "starting over rebuilds the wall and winds back the clock" {
+  tab = open_game()
+  tab.press("space")
+  tab.press("space")
+  wait(2s)
+  tab.click("Pause")
+  tab.click("Start over")
+  expect tab.is_visible("Start unbricking") and clock(tab)[0] == "6:00"
+  tab.press("space")
+  expect tally(tab) == ["67", "0", "0 of 10"]
 }

@@ -28,6 +28,16 @@ pub fn pause() {
   if @phase == :playing { @phase = :paused }
 }
 
+pub fn toggle_pause() {
+  if @phase == :paused { @phase = :playing } else { pause() }
+}
+
+pub fn start_over() {
+  @game = Game(@game.kiln.firing, new_seed())
+  @journal = Journal {}
+  @phase = :ready
+}
+
 fn advance(ms: F64) {
   if @phase != :paused { @journal.now_ms += ms }
   match @phase {
@@ -51,7 +61,7 @@ task run_frames {
 
 task pause_when_away {
   loop {
-    await Window.wait_for(["blur"])
+    await Window.wait_for(["blur", "visibilitychange"])
     pause()
   }
 }

@@ -30,5 +30,6 @@ pub view Stage() {
       on.pointerdown={if event.button == 0 { session.press() }}
       on.mount={await keep_painted(element)}
     ></canvas>
+    if session.phase == :paused { <p class="curtain">"Paused"</p> }
   </div>
 }

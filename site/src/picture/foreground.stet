@@ -139,7 +139,7 @@ fn draw_lifted(pen: CanvasRenderingContext2D, ware: Ware, place: Point, seconds:
   pen.save()
   pen.translate(at.x, at.y)
   pen.scale(size, size)
-  draw_pot(pen, ware)
+  draw_pot(pen, ware, 0.0)
   pen.restore()
   draw_tag(pen, Point { x: at.x, y: at.y - 0.42 }, ware.pot.condition.name, color)
 }

@@ -2,7 +2,7 @@
 import browser
 import ../rules/firings { Form, Glaze }
 import ../rules/kiln { Ware }
-import ./paint { Color, fill_box, fill_oval, glow, glow_color, noise, rgb, stroke, trace_line }
+import ./paint { Color, fill_box, fill_oval, glow_color, noise, rgb, stroke, trace_line }
 
 // A form's outline from foot to rim, as (radius, height).
 fn profile(form: Form) -> List<(F64, F64)> {
@@ -74,9 +74,8 @@ pub fn trace_limbs(pen: CanvasRenderingContext2D, form: Form) {
 }
 
 // A hot pot takes the color of its own glow, and its glaze comes through as it cools.
-pub fn draw_pot(pen: CanvasRenderingContext2D, ware: Ware) {
+pub fn draw_pot(pen: CanvasRenderingContext2D, ware: Ware, brightness: F64) {
   form = ware.piece.form
-  brightness = glow(F64(ware.pot.degrees()))
   fire = glow_color(0.45 + brightness * 0.55).lighter(0.3 * brightness)
   glaze = rgb(glaze_hex(ware.piece.glaze)).toward(fire, min(1.0, brightness * 1.6))
   trace_limbs(pen, form)

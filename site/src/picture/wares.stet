@@ -20,7 +20,7 @@ pub fn draw_shelved_pots(pen: CanvasRenderingContext2D, kiln: Kiln) {
     if ware.is_out { continue }
     pen.save()
     pen.translate(foot_of(ware).x, foot_of(ware).y)
-    draw_pot(pen, ware)
+    draw_pot(pen, ware, glow(F64(ware.pot.degrees())))
     pen.restore()
   }
 }
@@ -71,7 +71,7 @@ pub fn draw_pot_marks(pen: CanvasRenderingContext2D, kiln: Kiln, forecast: Forec
     tag_place = Point { x: foot_of(ware).x, y: foot_of(ware).y - 0.12 }
     if ware.pot.is_warning() {
       draw_warning(pen, ware, ms)
-      draw_tag(pen, tag_place, "! {ware.pot.degrees()}°", warning_color)
+      draw_tag(pen, tag_place, "strained!", warning_color)
     } else if forecast.shocked.has(i) {
       draw_outline(pen, ware, caution_color, 0.1)
       draw_tag(pen, tag_place, "at risk", caution_color)
@@ -80,7 +80,7 @@ pub fn draw_pot_marks(pen: CanvasRenderingContext2D, kiln: Kiln, forecast: Forec
       draw_tag(pen, tag_place, "ready", cool_color)
     } else {
       color = if ware.pot.is_cool() { cool_color } else { rgb(0xf6e7d0) }
-      draw_tag(pen, tag_place, "{ware.pot.degrees()}°", color)
+      draw_tag(pen, tag_place, "{ware.pot.thickness} mm · {ware.pot.degrees()}°", color)
     }
   }
 }

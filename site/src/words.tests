@@ -1,0 +1,37 @@
+import ./rules/helpers { brick_at, lower_to, pass_minutes, pull_all }
+
+expect clock_time(165) == "5:15"
+expect clock_time(59) == "7:01"
+expect clock_time(0) == "8:00"
+
+test "a pot's status follows it from the sealed kiln to the bench" {
+  var kiln = Kiln(:first_light)
+
+  // The 7 mm teapot loses 680° * 90 / 19,000 in a minute, and can bear 120° / 7.
+  expect ware_status(kiln, 2) == "Losing 3° a minute, can bear 17°"
+  pull_all(edit kiln, [(10, 6), (0, 6)])
+  pass_minutes(edit kiln, 1)
+  expect ware_status(kiln, 2) == "Cooling too fast!"
+  while kiln.pace(2) > 100 { kiln.tick() }
+  expect ware_status(kiln, 2) == "Strained, but easing"
+  pass_minutes(edit kiln, 60)
+  expect ware_status(kiln, 2) == "Cool, behind 4 bricks"
+  lower_to(edit kiln, 4)
+  expect ware_status(kiln, 2) == "Ready to lift out"
+  expect press_label(kiln, :pot(2), Forecast { falling: [], shocked: [] }) == "Lift out the teapot"
+  kiln.lift(2)
+  expect ware_status(kiln, 2) == "On the bench"
+}
+
+fn label_at(kiln: Kiln, course: Int, x: Int) -> Text {
+  brick = brick_at(kiln.wall, course, x)
+  press_label(kiln, :brick(brick), kiln.forecast(brick))
+}
+
+test "the button warns of what a pull would do" {
+  var kiln = Kiln(:kitchen_ware)
+  pull_all(edit kiln, [(10, 2)])
+  expect label_at(kiln, 10, 8) == "Pull the brick"
+  expect label_at(kiln, 0, 2) == "Pull, and risk 2 pots"
+  expect label_at(kiln, 0, 10) == "Pull, and 1 will fall"
+}
