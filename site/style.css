@@ -77,6 +77,8 @@ body { background: var(--soot) }
   user-select: none;
 }
 
+dialog.results { width: min(46rem, 100vw - 1.5rem); max-width: none; background: var(--soot); color: var(--cream) }
+
 /* The gauges */
 
 .clock { display: grid; grid-template-columns: auto 1fr; align-items: baseline; gap: 0.35rem }

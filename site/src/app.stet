@@ -1,6 +1,7 @@
 import icons { Icon }
 import widgets/shortcuts
 import ./gauges { BrickCount, MarketClock, WareList }
+import ./results { Results }
 import ./session
 import ./stage { Stage }
 import ./words { press_label }
@@ -36,6 +37,9 @@ view Page() {
       <BrickCount kiln={session.game.kiln}/>
       <PressButton/>
     </aside>
+    if session.phase == :over and session.game.kiln.ending() is some(ending) {
+      <Results kiln={session.game.kiln} ending={ending}/>
+    }
   </main>
 }
 
@@ -59,7 +63,7 @@ view PressButton() {
   <button
     id="press"
     class="primary"
-    disabled={session.phase == :over}
+    aria-disabled={session.phase is :settling | :over}
     on.pointerdown={if event.button == 0 { session.press() }}
     on.click={if event.click_count == 0 { session.press() }}
   >
@@ -67,7 +71,7 @@ view PressButton() {
       :ready => "Start unbricking"
       :playing => "{press_label(session.game.kiln, session.game.target(), session.forecast)}"
       :paused => "Carry on"
-      :over => "Off to market"
+      :settling | :over => "That's the unloading done"
     }
   </button>
 }

@@ -1,14 +1,7 @@
 import test_tabs { BrowserTab, css, open_tab, wait }
+import ./driving { open_game, tally }
 
 with test_tabs
-
-fn open_game() -> BrowserTab {
-  tab = open_tab("/")
-  tab.set_frame_rate(10)
-  tab
-}
-
-fn tally(tab: BrowserTab) -> List<Text> { tab.texts(css(".tally dd")) }
 
 fn clock(tab: BrowserTab) -> List<Text> { tab.texts(css(".clock strong, .clock span")) }
 

@@ -1,8 +1,10 @@
 // The game that's being played, and what the player can do to it.
 import ./journal { Journal }
+import ./rules/firings { Firing }
 import ./rules/game { Game }
 
-pub type Phase = ready | playing | paused | over
+// Once a game has ended, the dust is left `settling` for a moment before the results are shown.
+pub type Phase = ready | playing | paused | settling | over
 
 // A slow frame counts for no more than this, so that the game never leaps ahead of the player.
 const longest_frame_ms = 100.0
@@ -20,7 +22,7 @@ pub fn press() {
   match @phase {
     :ready | :paused => @phase = :playing
     :playing => @journal.record(@game.press())
-    :over => {}
+    :settling | :over => {}
   }
 }
 
@@ -32,8 +34,10 @@ pub fn toggle_pause() {
   if @phase == :paused { @phase = :playing } else { pause() }
 }
 
-pub fn start_over() {
-  @game = Game(@game.kiln.firing, new_seed())
+pub fn start_over() { choose(@game.kiln.firing) }
+
+pub fn choose(firing: Firing) {
+  @game = Game(firing, new_seed())
   @journal = Journal {}
   @phase = :ready
 }
@@ -44,9 +48,9 @@ fn advance(ms: F64) {
     :ready => @game.wander(ms)
     :playing => {
       @journal.record(@game.advance(ms))
-      if @game.kiln.ending() is not none { @phase = :over }
+      if @game.kiln.ending() is not none { @phase = :settling }
     }
-    :paused | :over => {}
+    :paused | :settling | :over => {}
   }
 }
 
@@ -57,6 +61,13 @@ task run_frames {
     advance(min(now - last_frame, longest_frame_ms))
     last_frame = now
   }
+}
+
+task let_the_dust_settle {
+  run while @phase == :settling
+
+  await sleep(1800ms)
+  @phase = :over
 }
 
 task pause_when_away {

@@ -1,0 +1,37 @@
+h2 { margin: 0; font-size: 1.9rem; text-align: center; color: var(--ember); outline: none }
+ul { display: flex; justify-content: center; margin: 1.1rem 0; padding: 0; list-style: none }
+li { display: grid; justify-items: center; align-content: start; margin: 0; text-align: center }
+
+.stars li { flex: 0 1 7.5rem; gap: 0.25rem; color: #94837a; font-size: 0.85rem }
+.stars :global(svg) { width: 2.1rem; height: 2.1rem }
+.stars .earned { color: var(--cream) }
+.stars .earned :global(svg) { color: var(--ember); fill: var(--ember) }
+
+/* The stall has a striped awning along its top. */
+.stall {
+  flex-wrap: wrap;
+  gap: 0.6rem 0.25rem;
+  padding: 1.9rem 0.5rem 0.8rem;
+  border-radius: 0.5rem;
+  background:
+    repeating-linear-gradient(to right, #b5482f 0 2rem, #eadfc8 0 4rem) top / 100% 1.1rem no-repeat,
+    radial-gradient(ellipse at 50% 20%, #4a3630, var(--ash) 75%);
+}
+
+.stall li { width: 5.6rem; font-size: 0.8rem }
+.left-behind { color: var(--faint) }
+.left-behind :global(canvas) { opacity: 0.25 }
+
+.takings { display: grid; grid-template-columns: 1fr; gap: 0.3rem; margin: 0 }
+.takings > div { display: flex; justify-content: space-between; align-items: baseline; gap: 1rem }
+.takings dt { color: var(--faint) }
+.takings dd { margin: 0; white-space: nowrap; font-variant-numeric: tabular-nums }
+.total { padding-top: 0.5rem; border-top: 1px solid var(--ash); font-size: 1.3rem }
+.total :is(dt, dd) { color: var(--cream); font-size: inherit }
+
+footer { display: flex; justify-content: flex-end; gap: 0.5rem; margin-top: 1.1rem }
+
+@media (max-width: 600px) {
+  h2 { font-size: 1.5rem }
+  .stall li { width: 4.3rem; font-size: 0.72rem }
+}
