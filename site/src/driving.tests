@@ -3,6 +3,9 @@ import test_tabs { BrowserTab, css, open_tab, wait }
 
 pub fn open_game() -> BrowserTab {
   tab = open_tab("/")
+
+  // A small window and few frames keep a whole game quick to play.
+  tab.resize(640, 400)
   tab.set_frame_rate(10)
   tab
 }

@@ -1,6 +1,6 @@
-// The canvas that the kiln is drawn on.
+// The picture. Its backdrop has a canvas of its own, since that needs painting only once a second.
 import browser
-import ./picture/scene { draw_scene }
+import ./picture/scene { draw_backdrop, draw_scene }
 import ./session
 
 // Gives the canvas one pixel for each of the screen's, up to twice its size on the page.
@@ -21,8 +21,26 @@ fn keep_painted(canvas: HTMLCanvasElement) {
   }
 }
 
+fn keep_backdrop_painted(canvas: HTMLCanvasElement) {
+  pen = canvas.get_context("2d") else return
+  var painted = (0, 0, 0)
+  loop {
+    _ = await Window.next_frame()
+    fit_to_screen(canvas)
+    minutes_left = session.game.kiln.minutes_left()
+    wanted: (Int, Int, Int) = (canvas.width, canvas.height, minutes_left)
+    if wanted != painted { draw_backdrop(pen, minutes_left) }
+    painted = wanted
+  }
+}
+
 pub view Stage() {
   <div class="stage">
+    <canvas
+      id="backdrop"
+      aria-hidden="true"
+      on.mount={await keep_backdrop_painted(element)}
+    ></canvas>
     <canvas
       id="kiln"
       role="img"

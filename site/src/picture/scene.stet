@@ -2,7 +2,7 @@
 import browser
 import ../journal { Journal }
 import ../rules/game { Game }
-import ../rules/geometry { Point }
+import ../rules/geometry { Area, Point }
 import ../rules/kiln { Forecast, Kiln }
 import ./air { draw_draft }
 import ./camera { frame_for }
@@ -13,21 +13,32 @@ import ./paint { ease, fill_halo, glow, glow_color, stroke }
 import ./wares { draw_chalk_marks, draw_hidden_pots, draw_pot_marks, draw_shelved_pots }
 import ./yard { draw_yard }
 
-// The sky begins to lighten this many ticks before market time.
-const dawn_ticks = 1600.0
+// The sky begins to lighten this many minutes before market time.
+const dawn_minutes = 160.0
 
-pub fn draw_scene(pen: CanvasRenderingContext2D, game: Game, forecast: Forecast, journal: Journal) {
+fn dawn_at(minutes_left: Int) -> F64 { max(0.0, 1.0 - F64(minutes_left) / dawn_minutes) }
+
+// Sets the pen to draw in the wall's own units, with y counting upward, and returns what's in view.
+fn aim_camera(pen: CanvasRenderingContext2D) -> Area {
   (width, height) = (F64(pen.canvas.width), F64(pen.canvas.height))
   frame = frame_for(width, height)
   scale = width / frame.width
-
-  // From here on, lengths are in the wall's own units, and y counts upward.
   pen.set_transform(scale, 0, 0, -scale, -frame.left * scale, frame.top() * scale)
   pen.line_cap = :round
   pen.line_join = :round
-  dawn = max(0.0, 1.0 - F64(game.kiln.ticks_left) / dawn_ticks)
-  draw_yard(pen, frame, dawn)
-  draw_body(pen, dawn)
+  frame
+}
+
+// The part of the picture that changes only with the time of day.
+pub fn draw_backdrop(pen: CanvasRenderingContext2D, minutes_left: Int) {
+  draw_yard(pen, aim_camera(pen), dawn_at(minutes_left))
+  draw_body(pen, dawn_at(minutes_left))
+}
+
+pub fn draw_scene(pen: CanvasRenderingContext2D, game: Game, forecast: Forecast, journal: Journal) {
+  frame = aim_camera(pen)
+  pen.clear_rect(frame.left - 1.0, frame.bottom - 1.0, frame.width + 2.0, frame.height + 2.0)
+  dawn = dawn_at(game.kiln.minutes_left())
   draw_doorway(pen, game.kiln, dawn, journal.now_ms)
   draw_foreground(pen, game.kiln, journal, dawn)
   if game.kiln.ending() is none { draw_hand(pen, game, forecast, journal) }
