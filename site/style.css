@@ -65,6 +65,9 @@ body { background: var(--soot) }
 .panel p { margin: 0 }
 .details { flex: 1; min-height: 0; overflow-y: auto }
 
+.keys { display: flex; gap: 1.25rem; margin: 0.9rem 0 0; color: var(--faint) }
+.keys > div { gap: 0.5rem; padding: 0; border: 0 }
+
 #press {
   flex: none;
   height: 3.25rem;

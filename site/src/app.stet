@@ -1,5 +1,6 @@
 import icons { Icon }
 import widgets/shortcuts
+import ./briefing { Briefing }
 import ./gauges { BrickCount, MarketClock, WareList }
 import ./results { Results }
 import ./session
@@ -9,7 +10,7 @@ import ./words { press_label }
 type Shortcut = press | pause
 
 const commands: List<shortcuts.Command<Shortcut>> = [
-  shortcuts.Command { id: :press, label: "Pull a brick, or lift a pot", keys: "space" },
+  shortcuts.Command { id: :press, label: "Pull", keys: "space" },
   shortcuts.Command { id: :pause, label: "Pause", keys: "p" },
 ]
 
@@ -30,11 +31,16 @@ view Page() {
     <Stage/>
     <aside class="panel">
       <Heading/>
-      <MarketClock kiln={session.game.kiln}/>
-      <div class="details">
-        <WareList kiln={session.game.kiln}/>
-      </div>
-      <BrickCount kiln={session.game.kiln}/>
+      if session.phase == :ready {
+        <div class="details">
+          <Briefing/>
+          <shortcuts.Sheet commands={commands} class="keys"/>
+        </div>
+      } else {
+        <MarketClock kiln={session.game.kiln}/>
+        <div class="details"><WareList kiln={session.game.kiln}/></div>
+        <BrickCount kiln={session.game.kiln}/>
+      }
       <PressButton/>
     </aside>
     if session.phase == :over and session.game.kiln.ending() is some(ending) {

@@ -84,6 +84,11 @@ view Takings(kiln: Kiln, sale: Sale) {
         if sale.breakage > 0 { "−{sale.breakage}" } else { "0" }
       </dd>
     </div>
-    <div class="total"><dt>"Takings"</dt><dd>{sale.total.with_noun("coin", "coins")}</dd></div>
+    <div class="total">
+      <dt>
+        if session.is_new_best { "Takings: your best yet!" } else { "Takings" }
+      </dt>
+      <dd>{sale.total.with_noun("coin", "coins")}</dd>
+    </div>
   </dl>
 }

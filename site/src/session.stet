@@ -1,7 +1,10 @@
 // The game that's being played, and what the player can do to it.
+import storage
 import ./journal { Journal }
 import ./rules/firings { Firing }
 import ./rules/game { Game }
+import ./rules/records { Records }
+import ./rules/sale { sell }
 
 // Once a game has ended, the dust is left `settling` for a moment before the results are shown.
 pub type Phase = ready | playing | paused | settling | over
@@ -9,9 +12,14 @@ pub type Phase = ready | playing | paused | settling | over
 // A slow frame counts for no more than this, so that the game never leaps ahead of the player.
 const longest_frame_ms = 100.0
 
-pub var game = Game(:first_light, new_seed())
+pub live saved = storage.slot("records", Records {})
+
+pub var game = Game(@saved.value.next_to_play(), new_seed())
 pub var journal = Journal {}
 pub var phase = Phase.ready
+
+// Whether the game that has just ended beat an earlier one's takings.
+pub var is_new_best = false
 
 pub live forecast = @game.forecast()
 
@@ -48,10 +56,18 @@ fn advance(ms: F64) {
     :ready => @game.wander(ms)
     :playing => {
       @journal.record(@game.advance(ms))
-      if @game.kiln.ending() is not none { @phase = :settling }
+      if @game.kiln.ending() is not none { finish() }
     }
     :paused | :settling | :over => {}
   }
+}
+
+fn finish() {
+  firing = copy @game.kiln.firing
+  sale = sell(@game.kiln)
+  @is_new_best = 0 < @saved.value.best(firing).coins < sale.total
+  @saved.change(records => records.add(firing, sale.total, sale.stars.size))
+  @phase = :settling
 }
 
 task run_frames {
