@@ -101,8 +101,8 @@ pub fn Kiln.tick(edit self) {
   }
 }
 
-// What would come of pulling a brick now: the bricks that would fall, and the pots that are within
-// their limit and would be taken over it.
+// What would come of pulling a brick now: the bricks that would fall, and the pots that would be
+// taken over their limit, or further over it.
 pub data Forecast { falling: List<Int>, shocked: List<Int> }
 
 pub fn Kiln.forecast(self, brick: Int) -> Forecast {
@@ -111,7 +111,7 @@ pub fn Kiln.forecast(self, brick: Int) -> Forecast {
   var shocked = List<Int>()
   for i, ware in @wares {
     can_be_harmed = not ware.is_out and ware.pot.condition != :cracked
-    if can_be_harmed and @pace(i) <= 100 < after.pace(i) { shocked.push(i) }
+    if can_be_harmed and after.pace(i) > max(100, @pace(i)) { shocked.push(i) }
   }
 
   Forecast { falling: after.wall.fallen_since(@wall), shocked }

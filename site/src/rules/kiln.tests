@@ -61,3 +61,11 @@ test "the forecast names the bricks that would fall and the pots that would be s
   expect kiln.forecast(brick_at(kiln.wall, 0, 10))
     == Forecast { falling: [brick_at(kiln.wall, 1, 11)], shocked: [3] }
 }
+
+test "the forecast warns against making a bad draft worse, but not against leaving it as it is" {
+  var kiln = Kiln(:first_light)
+  pull_all(edit kiln, [(10, 6), (0, 6)])
+  expect kiln.pace(2) > 100
+  expect kiln.forecast(brick_at(kiln.wall, 1, 5)).shocked == [2]
+  expect kiln.forecast(brick_at(kiln.wall, 8, 0)).shocked.is_empty()
+}

@@ -21,9 +21,7 @@ fn wants_to_press(game: Game, style: Style) -> Bool {
       is_needed = game.kiln.wares.any(ware => ware.is_behind(slot))
       if not (is_on_top or is_needed or slot.course == 0) { return false }
       forecast = game.kiln.forecast(brick)
-      forecast.falling.is_empty()
-        and forecast.shocked.is_empty()
-        and not game.kiln.wares.any(ware => not ware.is_out and ware.pot.is_warning())
+      forecast.falling.is_empty() and forecast.shocked.is_empty()
     }
   }
 }
