@@ -63,7 +63,7 @@ body { background: var(--soot) }
 .panel > header { display: flex; align-items: center; min-height: 2.25rem }
 .panel h1 { flex: 1; margin: 0; font-size: 1.5rem; color: var(--ember) }
 .panel p { margin: 0 }
-.details { flex: 1; min-height: 0; overflow-y: auto }
+.details { position: relative; flex: 1; min-height: 0; overflow-y: auto }
 
 .keys { display: flex; gap: 1.25rem; margin: 0.9rem 0 0; color: var(--faint) }
 .keys > div { gap: 0.5rem; padding: 0; border: 0 }
@@ -142,4 +142,15 @@ dialog.results { width: min(46rem, 100vw - 1.5rem); max-width: none; background:
   .tally > div { display: flex; justify-content: center; align-items: baseline; gap: 0.35rem }
   .tally dd { font-size: 1rem }
   #press { height: 2.9rem }
+}
+
+/* A phone has room for the pots only as a row of small gauges. */
+
+@media (max-width: 600px) and (max-aspect-ratio: 1) {
+  .wares { grid-auto-flow: column; grid-auto-columns: minmax(0, 5.5rem); justify-content: center; gap: 0.2rem }
+  .wares li { grid-template: auto 0.7rem auto / minmax(0, 1fr); align-content: start; gap: 0.1rem; padding: 0.4rem 0.2rem }
+  .wares .portrait { max-width: 2.75rem; justify-self: center }
+  .wares :is(.name, .state) { position: absolute; width: 1px; height: 1px; overflow: hidden; clip-path: inset(50%) }
+  .wares .figures { justify-items: center; min-width: 0 }
+  .wares .condition { font-size: 0.7rem }
 }

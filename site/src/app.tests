@@ -1,4 +1,4 @@
-import test_tabs { BrowserTab, css, open_tab, wait }
+import test_tabs { BrowserTab, css, open_blank_tab, wait }
 import ./driving { open_game, tally }
 
 with test_tabs
@@ -71,4 +71,18 @@ test "starting over rebuilds the wall and winds back the clock" {
   tab.click("Start over")
   tab.click("Start unbricking")
   expect tally(tab) == ["67", "0", "0 of 10"] and clock(tab)[0] == "6:00"
+}
+
+test "on a phone, all seven pots are in view and a tap pulls one brick" {
+  tab = open_blank_tab()
+  tab.add_touch_screen()
+  tab.resize(390, 760)
+  tab.visit("/")
+  tab.click("The great fair")
+  tab.tap("Start unbricking")
+  tab.tap(css("#press"))
+  expect tally(tab) == ["66", "1", "0 of 10"]
+  (pots, button) = (tab.bounding_box(css(".wares")), tab.bounding_box(css("#press")))
+  expect pots.y + pots.height <= tab.bounding_box(css(".tally")).y
+  expect button.y + button.height <= 760.0 and not tab.overflows_horizontally(css("html"))
 }

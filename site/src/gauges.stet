@@ -21,10 +21,10 @@ pub view WareList(kiln: Kiln) {
   <ul class="wares" aria-label="Pots">
     for i, ware in kiln.wares key i {
       <li class.strained={ware.pot.is_warning() and not ware.is_out} class.out={ware.is_out}>
-        <Portrait ware={ware}/>
+        <Portrait ware={ware} pixels={84}/>
         <div>
           <p class="name">"{ware.piece.title()} " <small>"{ware.pot.thickness} mm"</small></p>
-          if not ware.is_out {
+          if not ware.is_out and ware.pot.condition != :cracked {
             // The notch, two thirds of the way along, is the most that the pot can bear.
             <div class="pace"><div style.width="{min(kiln.pace(i) * 2 / 3, 100)}%"></div></div>
           }

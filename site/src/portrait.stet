@@ -11,12 +11,12 @@ fn paint(canvas: HTMLCanvasElement, ware: Ware) {
 }
 
 // A picture of one pot as it will look when it's cold.
-pub view Portrait(ware: Ware) {
+pub view Portrait(ware: Ware, pixels: Int) {
   <canvas
     key="{ware.piece.title()} {ware.pot.condition.name}"
     class="portrait"
-    width="200"
-    height="200"
+    width={pixels}
+    height={pixels}
     aria-hidden="true"
     on.mount={paint(element, ware)}
   ></canvas>

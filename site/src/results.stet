@@ -54,7 +54,7 @@ view Stall(kiln: Kiln) {
   <ul class="stall">
     for i, ware in kiln.wares key i {
       <li class.left-behind={not ware.is_out}>
-        <Portrait ware={ware}/>
+        <Portrait ware={ware} pixels={180}/>
         <span>{ware.piece.title()}</span>
         if ware.is_out {
           <small class={ware.pot.condition.name}>

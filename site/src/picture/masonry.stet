@@ -92,8 +92,9 @@ fn draw_buckstay(pen: CanvasRenderingContext2D, x: F64) {
 }
 
 pub fn draw_chamber(pen: CanvasRenderingContext2D, brightness: F64) {
-  light = glow_color(brightness)
-  fill_box(pen, 0.0, 0.0, 12.0, 12.0, light.darker(0.5).css())
+  // The chamber is kept dimmer than the pots, so that they and the gaps both stand out.
+  light = glow_color(brightness * 0.55)
+  fill_box(pen, 0.0, 0.0, 12.0, 12.0, light.darker(0.6).css())
   fill_halo(pen, Point { x: 6.0, y: 5.0 }, 10.0, light, 0.9)
   for shelf in Shelf.all {
     top = F64(shelf.course)
@@ -113,7 +114,7 @@ pub fn draw_wall(pen: CanvasRenderingContext2D, wall: Wall, dawn: F64) {
 
 // The bricks are drawn a little small, so that the fire shows through their dry joints.
 pub fn draw_brick(pen: CanvasRenderingContext2D, place: Area, index: Int, dawn: F64) {
-  face = ramp([0x8a6e58, 0xb0916e], dawn).toward(rgb(0x6a4438), noise(index, 10) * 0.5)
+  face = ramp([0xa08468, 0xbd9e78], dawn).toward(rgb(0x6a4438), noise(index, 10) * 0.5)
   (left, bottom) = (place.left + 0.03, place.bottom + 0.03)
   (width, height) = (place.width - 0.06, place.height - 0.06)
   fill_area(pen, Area { left, bottom, width, height }, face.darker(0.35).css(), radius: 0.09)

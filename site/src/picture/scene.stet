@@ -62,8 +62,6 @@ fn draw_doorway(pen: CanvasRenderingContext2D, kiln: Kiln, dawn: F64, ms: F64) {
   stroke(pen, "#24141a", 0.2)
   pen.clip()
   draw_chamber(pen, brightness)
-  trace_door(pen)
-  for width in [0.4, 0.9, 1.5] { stroke(pen, "rgb(10 4 8 / 0.16)", width) }
   draw_shelved_pots(pen, kiln)
   draw_wall(pen, kiln.wall, dawn)
   pen.restore()
