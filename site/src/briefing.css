@@ -1,7 +1,7 @@
 .lead { font-size: 1rem }
 .lead strong { color: var(--ember) }
 
-.rules { display: grid; gap: 0.5rem; margin: 0.9rem 0 1rem; padding: 0; list-style: none }
+.rules { display: grid; gap: 0.4rem; margin: 0.8rem 0; padding: 0; list-style: none }
 .rules li { display: grid; grid-template-columns: 1.2rem 1fr; gap: 0.65rem; margin: 0; color: var(--faint) }
 .rules :global(svg) { width: 1.2rem; height: 1.2rem; margin-top: 0.1rem; color: var(--ember) }
 
@@ -12,7 +12,7 @@ label {
   display: flex;
   align-items: center;
   gap: 0.6rem;
-  padding: 0.45rem 0.7rem;
+  padding: 0.33rem 0.7rem;
   border-radius: 0.5rem;
   background: var(--ash);
   cursor: pointer;

@@ -28,6 +28,13 @@ pub view Briefing() {
       "A brick with nothing under it falls, and {collapse_at} fallen bricks are a collapse."
     </li>
     <li>
+      <Icon name={icons.eye}/>
+      <span>
+        "A brick outlined in " <span class="crazed">"yellow"</span> " would risk a pot, and one in "
+        <span class="cracked">"red"</span> " is holding others up."
+      </span>
+    </li>
+    <li>
       <Icon name={icons.hand}/>
       "Once a pot is uncovered and down to {handling_heat / degree}°, a press lifts it out."
     </li>

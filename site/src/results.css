@@ -1,4 +1,4 @@
-h2 { margin: 0; font-size: 1.9rem; text-align: center; color: var(--ember); outline: none }
+h2 { margin: 0; font: 600 2rem var(--font-heading); text-align: center; color: var(--ember); outline: none }
 ul { display: flex; justify-content: center; margin: 1.1rem 0; padding: 0; list-style: none }
 li { display: grid; justify-items: center; align-content: start; margin: 0; text-align: center }
 

@@ -6,10 +6,13 @@ import ../rules/geometry { Point }
 import ./paint { ease, fill_halo, mix, noise, ramp, rgb }
 
 const wisp_ms = 2200.0
-const most_wisps = 48
+const most_wisps = 36
 
 pub fn draw_draft(pen: CanvasRenderingContext2D, draft: Draft, brightness: F64, ms: F64) {
   total = draft.streams.sum(stream => stream.strength)
+
+  // The wisps fade as the kiln cools, since the draft then matters less.
+  pen.global_alpha = min(1.0, 0.45 + brightness)
   for wisp in 0..(total.sqrt() * 5.0).ceil().to_int_clamped(0, most_wisps) {
     // Each time that a wisp starts over, it picks a stream by strength.
     age = ms / wisp_ms + noise(wisp, 40)
@@ -18,6 +21,7 @@ pub fn draw_draft(pen: CanvasRenderingContext2D, draft: Draft, brightness: F64, 
     draw_wisp(pen, stream, trip, age.floor_mod(1.0))
   }
 
+  pen.global_alpha = 1
   draw_escaping_heat(pen, draft, brightness, ms)
 }
 

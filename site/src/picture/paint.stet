@@ -38,7 +38,7 @@ pub fn ramp(stops: [Int], share: F64) -> Color {
 pub fn glow(degrees: F64) -> F64 { ((degrees - 200.0) / 760.0).clamp(0.0, 1.0) }
 
 pub fn glow_color(brightness: F64) -> Color {
-  ramp([0x2a1a1a, 0x6e1810, 0xc2300e, 0xf5701a, 0xffb347], brightness)
+  ramp([0x3d2a28, 0x6e1810, 0xc2300e, 0xf5701a, 0xffb347], brightness)
 }
 
 // A number from 0 to 1 that looks random, but is the same in every frame.

@@ -48,7 +48,7 @@ fn draw_silhouette(pen: CanvasRenderingContext2D, ware: Ware) {
   light = if ware.pot.is_cool() {
     rgb(0x2f6f66)
   } else {
-    glow_color(0.3 + 0.7 * glow(F64(ware.pot.degrees())))
+    glow_color(0.3 + 0.5 * glow(F64(ware.pot.degrees())))
   }
 
   pen.save()
@@ -56,7 +56,7 @@ fn draw_silhouette(pen: CanvasRenderingContext2D, ware: Ware) {
   trace_limbs(pen, ware.piece.form)
   stroke(pen, light.lighter(0.5).css(alpha: 0.75), 0.11)
   trace_body(pen, ware.piece.form)
-  pen.fill_style = light.darker(0.12).css(alpha: 0.58)
+  pen.fill_style = light.css(alpha: 0.58)
   pen.fill()
   stroke(pen, light.lighter(0.6).css(), 0.05)
   pen.clip()
