@@ -4,20 +4,23 @@ import ./briefing { Briefing }
 import ./gauges { BrickCount, MarketClock, WareList }
 import ./results { Results }
 import ./session
+import ./sound
 import ./stage { Stage }
 import ./words { press_label }
 
-type Shortcut = press | pause
+type Shortcut = press | pause | mute
 
 const commands: List<shortcuts.Command<Shortcut>> = [
   shortcuts.Command { id: :press, label: "Pull", keys: "space" },
   shortcuts.Command { id: :pause, label: "Pause", keys: "p" },
+  shortcuts.Command { id: :mute, label: "Mute", keys: "m" },
 ]
 
 fn run(shortcut: Shortcut) {
   match shortcut {
     :press => session.press()
     :pause => session.toggle_pause()
+    :mute => sound.toggle()
   }
 }
 
@@ -61,6 +64,14 @@ view Heading() {
         <Icon name={icons.rotate_ccw}/>
       </button>
     }
+    <button
+      class="ghost icon"
+      aria-label="Mute"
+      aria-pressed={sound.muted.value}
+      on.click={sound.toggle()}
+    >
+      <Icon name={if sound.muted.value { icons.volume_x } else { icons.volume_2 }}/>
+    </button>
   </header>
 }
 

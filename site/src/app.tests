@@ -86,3 +86,14 @@ test "on a phone, all seven pots are in view and a tap pulls one brick" {
   expect pots.y + pots.height <= tab.bounding_box(css(".tally")).y
   expect button.y + button.height <= 760.0 and not tab.overflows_horizontally(css("html"))
 }
+
+test "muting is remembered, and doesn't start the game" {
+  tab = open_game()
+  expect tab.attribute("Mute", "aria-pressed") == "false"
+  tab.press("m")
+  expect tab.is_visible("Start unbricking")
+  tab.reload()
+  expect tab.attribute("Mute", "aria-pressed") == "true"
+  tab.click("Mute")
+  expect tab.attribute("Mute", "aria-pressed") == "false"
+}

@@ -2,9 +2,11 @@
 import storage
 import ./journal { Journal }
 import ./rules/firings { Firing }
-import ./rules/game { Game }
+import ./rules/game { Event, Game }
+import ./rules/kiln { Ending }
 import ./rules/records { Records }
 import ./rules/sale { sell }
+import ./sound
 
 // Once a game has ended, the dust is left `settling` for a moment before the results are shown.
 pub type Phase = ready | playing | paused | settling | over
@@ -27,9 +29,10 @@ fn new_seed() -> Int { Random.below(1_000_000_000) }
 
 // The game's one button.
 pub fn press() {
+  sound.wake()
   match @phase {
     :ready | :paused => @phase = :playing
-    :playing => @journal.record(@game.press())
+    :playing => report(@game.press())
     :settling | :over => {}
   }
 }
@@ -55,14 +58,20 @@ fn advance(ms: F64) {
   match @phase {
     :ready => @game.wander(ms)
     :playing => {
-      @journal.record(@game.advance(ms))
-      if @game.kiln.ending() is not none { finish() }
+      report(@game.advance(ms))
+      if @game.kiln.ending() is some(ending) { finish(ending) }
     }
     :paused | :settling | :over => {}
   }
 }
 
-fn finish() {
+fn report(events: [Event]) {
+  @journal.record(events)
+  for event in events { sound.play(event) }
+}
+
+fn finish(ending: Ending) {
+  sound.play_ending(ending)
   firing = copy @game.kiln.firing
   sale = sell(@game.kiln)
   @is_new_best = 0 < @saved.value.best(firing).coins < sale.total

@@ -1,0 +1,97 @@
+// The game's sounds, which are all made from sine waves and filtered noise.
+import browser
+import random
+import storage
+import ./rules/game { Event }
+import ./rules/kiln { Ending }
+
+pub live muted = storage.slot("muted", false)
+
+// A browser allows sound only after a click or a key press, so this is made at the first of those.
+var audio: AudioContext? = none
+
+pub fn toggle() { @muted.set(not @muted.value) }
+
+pub fn wake() {
+  if @audio is none and window.supports("AudioContext") { @audio = AudioContext() }
+}
+
+pub fn play(event: Event) {
+  match event {
+    :pulled(brick) => {
+      hiss(700.0 + F64(brick) * 9.0, 0.5, 0.16)
+      tone(190.0, 0.16, 0.09, delay: 0.55)
+    }
+    :fell(brick) => {
+      delay = 0.25 + F64(brick) * 0.008
+      hiss(260.0, 0.8, 0.3, delay: delay)
+      tone(75.0, 0.3, 0.25, delay: delay)
+    }
+    :lifted(_) => for i, pitch in [659.0, 988.0] { tone(pitch, 0.12, 0.7, delay: F64(i) * 0.11) }
+    // A real pot pings as its glaze comes under strain.
+    :warned(_) => for i in 0..3 { tone(2300.0, 0.07, 0.1, delay: F64(i) * 0.16) }
+    :harmed(_, :cracked) => {
+      hiss(2600.0, 0.9, 0.12)
+      tone(330.0, 0.2, 0.2)
+    }
+    :harmed(_, _) => for i in 0..7 {
+      tone(2900.0 + F64(i * 370 % 900), 0.06, 0.08, delay: F64(i) * 0.05)
+    }
+    :cooled(_) => tone(523.0, 0.07, 0.5)
+    :too_hot(_) => hiss(6000.0, 0.2, 0.3)
+    :hemmed_in(_) | :missed => hiss(400.0, 0.15, 0.08)
+  }
+}
+
+pub fn play_ending(ending: Ending) {
+  match ending {
+    :emptied => for i, pitch in [523.0, 659.0, 784.0, 1047.0] {
+      tone(pitch, 0.12, 1.2, delay: 0.5 + F64(i) * 0.14)
+    }
+    // These are the overtones of a bell.
+    :market => for pitch in [220.0, 440.0, 523.0, 660.0, 880.0] { tone(pitch, 0.08, 2.8) }
+    :collapse => hiss(120.0, 1.5, 1.6, delay: 0.3)
+  }
+}
+
+// A volume control that jumps to `loudness` at `start`, and then dies away.
+fn fade(context: AudioContext, loudness: F64, start: F64, seconds: F64) -> GainNode {
+  volume = GainNode(context)
+  volume.gain.set_value_at_time(loudness, start)
+  volume.gain.exponential_ramp_to_value_at_time(0.001, start + seconds)
+  volume.connect(context.destination)
+  volume
+}
+
+fn tone(pitch: F64, loudness: F64, seconds: F64, delay: F64 = 0.0) {
+  if @muted.value { return }
+  context = @audio else return
+  start = context.current_time + delay
+  wave = OscillatorNode(context, frequency: pitch)
+  wave.connect(fade(context, loudness, start, seconds))
+  wave.start(start)
+  wave.stop(start + seconds)
+}
+
+fn hiss(pitch: F64, loudness: F64, seconds: F64, delay: F64 = 0.0) {
+  if @muted.value { return }
+  context = @audio else return
+  start = context.current_time + delay
+  source = AudioBufferSourceNode(context, buffer: white_noise(context), loop_value: true)
+  filter = BiquadFilterNode(context, type: :bandpass, frequency: pitch)
+  source.connect(filter)
+  filter.connect(fade(context, loudness, start, seconds))
+  source.start(start)
+  source.stop(start + seconds)
+}
+
+const noise_samples = {
+  var rng = random.new(1)
+  List.filled_by(8000, _ => F32(rng.float() * 2.0 - 1.0))
+}
+
+fn white_noise(context: AudioContext) -> AudioBuffer {
+  buffer = context.create_buffer(1, noise_samples.size, 22_050)
+  buffer.copy_to_channel(noise_samples, 0)
+  buffer
+}
