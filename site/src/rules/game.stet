@@ -39,9 +39,11 @@ fn lures_in(kiln: Kiln) -> List<Lure> {
   })
 
   for i, ware in kiln.wares {
-    if kiln.can_lift(i) {
-      lures.push(Lure { place: ware.piece.area().middle(), appeal: 150.0 })
-    }
+    if ware.is_out or kiln.bricks_in_front(i) > 0 { continue }
+    lures.push(Lure {
+      place: ware.piece.area().middle(),
+      appeal: if kiln.can_lift(i) { 150.0 } else { 0.5 },
+    })
   }
 
   lures

@@ -61,10 +61,10 @@ test "the hand never jumps or leaves the door" (seed: u32) {
   }
 }
 
-test "the hand has somewhere to be when every brick has gone" {
+test "the hand hovers over the hot pots when every brick has gone" {
   var kiln = Kiln(:first_light)
   lower_to(edit kiln, 0)
   var game = game_at(kiln, 3.0, 3.0)
   for _ in 0..50 { game.wander(100.0) }
-  expect game.hand.position() == Point { x: 3.0, y: 3.0 }
+  expect game.hand.route.all(stop => kiln.wares.any(ware => ware.piece.area().has(stop)))
 }
