@@ -97,3 +97,23 @@ test "muting is remembered, and doesn't start the game" {
   tab.click("Mute")
   expect tab.attribute("Mute", "aria-pressed") == "false"
 }
+
+test "a held space bar pulls only one brick" {
+  tab = open_game()
+  tab.press("space")
+  tab.key_down("space")
+  for _ in 0..10 {
+    wait(300ms)
+    tab.key_repeat("space")
+  }
+
+  tab.key_up("space")
+  expect tally(tab)[1] == "1"
+}
+
+test "random clicks and keys never break the page" {
+  set_time_limit(120s)
+  tab = open_game()
+  tab.run_random_steps(60)
+  expect tab.is_visible(css("#press"))
+}

@@ -1,0 +1,75 @@
+// These read pixels back from the canvas, to check that it shows what the rules say.
+import test_tabs { BrowserTab, TestColor, css, wait }
+import ./driving { open_game, play_carefully, tally }
+
+with test_tabs
+
+// The color at a place on the door, in half bricks from the left and courses from the floor.
+fn color_at(tab: BrowserTab, x: F64, y: F64) -> TestColor {
+  box = tab.bounding_box(css("#kiln"))
+  scale = min(box.width / 15.8, box.height / 19.0)
+  tab.color_at(
+    css("#kiln"),
+    box.width / 2.0 + (x - 6.0) * scale,
+    box.height / 2.0 - (y - 5.2) * scale,
+  )
+}
+
+fn is_brick(color: TestColor) -> Bool { color.a == 255 and color.r > color.g > color.b > 60 }
+
+fn is_warning_red(color: TestColor) -> Bool { color.r > 220 and color.g < 115 and color.b > 75 }
+
+fn open_large() -> BrowserTab {
+  tab = open_game()
+  tab.resize(1000, 700)
+  tab
+}
+
+test "a pulled brick leaves a gap where it was, and lands on the stack" {
+  tab = open_large()
+  tab.press("space")
+
+  // The hand starts on the second brick of the top course.
+  tab.press("space")
+  wait(1s)
+  expect [2.4, 4.3, 7.5, 9.5].map(x => is_brick(color_at(tab, x, 10.7)))
+    == [true, false, true, true]
+  expect is_brick(color_at(tab, -1.65, -0.7)) and not is_brick(color_at(tab, 13.65, -0.7))
+}
+
+test "the urn is outlined in red, on the wall and in the list, for three seconds before it's harmed" {
+  set_time_limit(120s)
+  tab = open_large()
+  tab.click("The great fair")
+  tab.press("space")
+  urn = ".wares li:nth-child(4)"
+  while tab.count(css("{urn}.strained")) == 0 {
+    expect not is_warning_red(color_at(tab, 5.5, 6.65))
+    if tab.texts(css("#press"))[0].starts_with("Pull, and risk") or tally(tab)[1] == "0" {
+      tab.press("space")
+    }
+
+    wait(100ms)
+  }
+
+  var tenths = 0
+  while tab.texts(css("{urn} .condition")) == ["whole"] {
+    wait(100ms)
+    expect tab.count(css("{urn}.strained")) == 1 and is_warning_red(color_at(tab, 5.5, 6.65))
+    if tab.texts(css("#press"))[0].starts_with("Pull, and risk") { tab.press("space") }
+    tenths += 1
+  }
+
+  expect tenths >= 30 and tab.texts(css("{urn} .condition")) == ["crazed"]
+}
+
+test "the pots end up on the bench, each in its own glaze" {
+  set_time_limit(120s)
+  tab = open_game()
+  wait(100ms)
+  expect color_at(tab, 6.0, -2.7).b < 100
+  play_carefully(tab)
+  (bowl, jug, teapot) =
+    (color_at(tab, 4.0, -2.85), color_at(tab, 6.1, -2.7), color_at(tab, 8.2, -2.85))
+  expect bowl.g > bowl.b > bowl.r and jug.b > jug.g > jug.r and teapot.r > teapot.g > teapot.b + 60
+}
