@@ -45,6 +45,7 @@ view Page() {
         <BrickCount kiln={session.game.kiln}/>
       }
       <PressButton/>
+      <p id="news" class="sr-only" role="status">{session.latest_news}</p>
     </aside>
     if session.phase == :over and session.game.kiln.ending() is some(ending) {
       <Results kiln={session.game.kiln} ending={ending}/>

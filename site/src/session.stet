@@ -7,6 +7,7 @@ import ./rules/kiln { Ending }
 import ./rules/records { Records }
 import ./rules/sale { sell }
 import ./sound
+import ./words { announcement }
 
 // Once a game has ended, the dust is left `settling` for a moment before the results are shown.
 pub type Phase = ready | playing | paused | settling | over
@@ -19,6 +20,7 @@ pub live saved = storage.slot("records", Records {})
 pub var game = Game(@saved.value.next_to_play(), new_seed())
 pub var journal = Journal {}
 pub var phase = Phase.ready
+pub var latest_news = ""
 
 // Whether the game that has just ended beat an earlier one's takings.
 pub var is_new_best = false
@@ -50,6 +52,7 @@ pub fn start_over() { choose(@game.kiln.firing) }
 pub fn choose(firing: Firing) {
   @game = Game(firing, new_seed())
   @journal = Journal {}
+  @latest_news = ""
   @phase = :ready
 }
 
@@ -68,6 +71,8 @@ fn advance(ms: F64) {
 fn report(events: [Event]) {
   @journal.record(events)
   for event in events { sound.play(event) }
+  news = events.filter_map(event => announcement(@game.kiln, event))
+  if not news.is_empty() { @latest_news = news.join(" ") }
 }
 
 fn finish(ending: Ending) {

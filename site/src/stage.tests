@@ -52,6 +52,7 @@ test "the urn is outlined in red, on the wall and in the list, for three seconds
     wait(100ms)
   }
 
+  expect tab.has_text(css("#news"), "Oxblood urn is cooling too fast.")
   var tenths = 0
   while tab.texts(css("{urn} .condition")) == ["whole"] {
     wait(100ms)

@@ -1,5 +1,5 @@
 // What the panel says about the game.
-import ./rules/game { Target }
+import ./rules/game { Event, Target }
 import ./rules/kiln { Forecast, Kiln }
 import ./rules/pot { degree, safe_degrees_per_minute, ticks_per_minute }
 
@@ -37,4 +37,17 @@ pub fn press_label(kiln: Kiln, target: Target, forecast: Forecast) -> Text {
     :pot(index) if kiln.can_lift(index) => "Lift out the {kiln.wares[index].piece.form.name}"
     :pot(_) | :nothing => "Wait for the hand"
   }
+}
+
+// What a screen reader says of an event, if it's worth saying.
+pub fn announcement(kiln: Kiln, event: Event) -> Text? {
+  (index, news) = match event {
+    :warned(ware) => (ware, "is cooling too fast")
+    :harmed(ware, condition) => (ware, "has {condition.name}")
+    :cooled(ware) => (ware, "is cool enough to hold")
+    :lifted(ware) => (ware, "came out {kiln.wares[ware].pot.condition.name}")
+    else => return none
+  }
+
+  "{kiln.wares[index].piece.title()} {news}."
 }

@@ -35,3 +35,7 @@ test "the button warns of what a pull would do" {
   expect label_at(kiln, 0, 2) == "Pull, and risk 2 pots"
   expect label_at(kiln, 0, 10) == "Pull, and 1 will fall"
 }
+
+expect announcement(Kiln(:first_light), :harmed(1, :crazed)) == "Cobalt jug has crazed."
+expect announcement(Kiln(:first_light), :lifted(0)) == "Celadon bowl came out whole."
+expect announcement(Kiln(:first_light), :missed) is none
