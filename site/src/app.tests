@@ -20,6 +20,13 @@ test "each pot is listed with its thickness, its heat and its limit" {
   tab.press("space")
   expect tab.texts(css(".wares .name"))
     == ["Celadon bowl 3 mm", "Cobalt jug 5 mm", "Honey teapot 7 mm"]
+
+  // The bars fill to two thirds of 11%, 15% and 19%, which are the pots' paces in a sealed kiln.
+  for (row, width) in [(1, "7%"), (2, "10%"), (3, "12%")] {
+    style = tab.attribute(css(".wares li:nth-child({row}) .pace > div"), "style") else ""
+    expect style.contains(" {width}")
+  }
+
   wait(10050ms)
 
   // Each is at 20 + 680 * (1 - 90 / (10,000 * (mm + 12))) ^ 100, rounded up.

@@ -1,5 +1,7 @@
 // These read pixels back from the canvas, to check that it shows what the rules say.
 import test_tabs { BrowserTab, TestColor, css, wait }
+import ./rules/geometry { area_of }
+import ./rules/wall { Wall }
 import ./driving { open_game, play_carefully, tally }
 
 with test_tabs
@@ -73,4 +75,52 @@ test "the pots end up on the bench, each in its own glaze" {
   (bowl, jug, teapot) =
     (color_at(tab, 4.0, -2.85), color_at(tab, 6.1, -2.7), color_at(tab, 8.2, -2.85))
   expect bowl.g > bowl.b > bowl.r and jug.b > jug.g > jug.r and teapot.r > teapot.g > teapot.b + 60
+}
+
+// The course of each brick's place whose middle has a color that passes this test.
+fn courses_where(tab: BrowserTab, matches: fn(TestColor) -> Bool) -> List<Int> {
+  Wall().bricks.filter_map(brick => {
+    middle = area_of(brick.slot).middle()
+    if matches(color_at(tab, middle.x, middle.y + 0.25)) {
+      some(Int(brick.slot.course))
+    } else {
+      none
+    }
+  })
+}
+
+fn is_cold_air(color: TestColor) -> Bool { color.b > color.g > 60 and color.r < 150 }
+
+fn press_at(tab: BrowserTab, label: Str) {
+  while not tab.texts(css("#press"))[0].starts_with(label) { wait(100ms) }
+  tab.press("space")
+}
+
+test "cold air shows only once there's a gap lower than another, and not at the top" {
+  set_time_limit(120s)
+  tab = open_large()
+  tab.press("space")
+  tab.press("space")
+  wait(1s)
+  expect courses_where(tab, is_cold_air).is_empty()
+  press_at(tab, "Pull, and risk")
+  wait(2s)
+  courses = courses_where(tab, is_cold_air)
+  expect not courses.is_empty() and not courses.has(10)
+}
+
+fn has_rubble(tab: BrowserTab) -> Bool {
+  List.filled_by(28, i => color_at(tab, F64(i) * 0.48 - 0.5, -0.65)).any(color => color.a == 255)
+}
+
+test "the bricks that the button says will fall are counted as fallen, and lie on the ground" {
+  set_time_limit(120s)
+  tab = open_large()
+  tab.press("space")
+  wait(100ms)
+  expect not has_rubble(tab)
+  while tab.texts(css("#press")) != ["Pull, and 1 will fall"] { wait(100ms) }
+  tab.press("space")
+  wait(3s)
+  expect tally(tab) == ["65", "1", "1 of 10"] and has_rubble(tab)
 }
