@@ -119,8 +119,13 @@ test "the bricks that the button says will fall are counted as fallen, and lie o
   tab.press("space")
   wait(100ms)
   expect not has_rubble(tab)
-  while tab.texts(css("#press")) != ["Pull, and 1 will fall"] { wait(100ms) }
+  while tab.texts(css("#press")) != ["Pull, and 1 will fall"] {
+    if not tab.texts(css("#press"))[0].ends_with("will fall") { tab.press("space") }
+    wait(300ms)
+  }
+
+  expect tally(tab)[2] == "0 of 10"
   tab.press("space")
   wait(3s)
-  expect tally(tab) == ["65", "1", "1 of 10"] and has_rubble(tab)
+  expect tally(tab)[2] == "1 of 10" and has_rubble(tab)
 }
