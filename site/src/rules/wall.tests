@@ -10,6 +10,13 @@ test "the door is 67 bricks, which fill each course from side to side" {
   expect widths == [12, 12, 12, 12, 12, 12, 12, 12, 12, 10, 8]
 }
 
+test "a brick rests only on those that it overlaps in the course just below" {
+  upper = Slot { course: 2, left: 2, right: 4 }
+  beneath = [0, 1, 3, 4].map(left => Slot { course: 1, left: u8(left), right: u8(left + 2) })
+  expect beneath.map(lower => upper.rests_on(lower)) == [false, true, true, false]
+  expect not upper.rests_on(Slot { course: 0, left: 2, right: 4 })
+}
+
 test "one brick beneath is enough to stand on" {
   expect wall_without([(0, 4)]).tally() == Tally { standing: 66, removed: 1, fallen: 0 }
 }
