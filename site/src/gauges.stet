@@ -47,7 +47,10 @@ pub view BrickCount(kiln: Kiln) {
     <div><dt>"Removed"</dt><dd>{@tally.removed}</dd></div>
     <div class.cracked={@tally.fallen > 0}>
       <dt>"Fallen"</dt>
-      <dd>{@tally.fallen} <small>" of {collapse_at}"</small></dd>
+      <dd>
+        {@tally.fallen}
+        if @tally.fallen < collapse_at { <small>" of {collapse_at}"</small> }
+      </dd>
     </div>
   </dl>
 }

@@ -31,6 +31,15 @@ li { display: grid; justify-items: center; align-content: start; margin: 0; text
 
 footer { display: flex; justify-content: flex-end; gap: 0.5rem; margin-top: 1.1rem }
 
+/* On a short screen the results scroll, and the buttons stay in view. */
+@media (max-height: 560px) {
+  h2 { font-size: 1.4rem }
+  ul { margin: 0.4rem 0 }
+  .stars :global(svg) { width: 1.3rem; height: 1.3rem }
+  .stall li { width: 5.2rem }
+  footer { position: sticky; bottom: 0 }
+}
+
 @media (max-width: 600px) {
   h2 { font-size: 1.5rem }
   .stall li { width: 4.3rem; font-size: 0.72rem }
