@@ -142,6 +142,7 @@ dialog.results { width: min(46rem, 100vw - 1.5rem); max-width: none; background:
   .tally > div { display: flex; justify-content: center; align-items: baseline; gap: 0.35rem }
   .tally dd { font-size: 1rem }
   #press { height: 2.9rem }
+  dialog.results { padding-block: 0.75rem }
 }
 
 /* A phone has room for the pots only as a row of small gauges. */

@@ -36,8 +36,11 @@ footer { display: flex; justify-content: flex-end; gap: 0.5rem; margin-top: 1.1r
   h2 { font-size: 1.4rem }
   ul { margin: 0.4rem 0 }
   .stars :global(svg) { width: 1.3rem; height: 1.3rem }
-  .stall li { width: 5.2rem }
-  footer { position: sticky; bottom: 0 }
+  .stall { padding: 1.2rem 0.5rem 0.2rem }
+  .stall :global(canvas) { width: 2.4rem }
+  .takings { gap: 0 }
+  .total { padding: 0; font-size: 1rem }
+  footer { position: sticky; bottom: 0; margin-top: 0.3rem; background: var(--soot); box-shadow: 0 1.5rem var(--soot) }
 }
 
 @media (max-width: 600px) {
