@@ -44,9 +44,9 @@ The brief, SPEC.md, is loose, so the numbers here are this game's own choices.
   loses one.
 - During a game, a press removes the brick that was found beneath the hand, and no other. Finding
   that brick is only tested.
-- A pot's strain builds just when it cools faster than its own thickness allows. It's harmed only
-  while that's so, and only after three seconds of unbroken warning. It crazes before it cracks, and
-  never mends. That the warning is drawn is only tested.
+- Until a pot has cracked, its strain builds just when it cools faster than its own thickness
+  allows. It's harmed only while that's so, and only after three seconds of unbroken warning. It
+  crazes before it cracks, and never mends. That the warning is drawn is only tested.
 - Pulling a brick and lifting a pot do no damage in themselves, and a pot that's out of the kiln is
   cool and comes to no more harm.
 - A pot fetches its full price just when it's out and whole, and nothing just when it's cracked or
