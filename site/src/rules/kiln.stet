@@ -28,8 +28,22 @@ pub type Kiln {
   claim every ware in @wares {
     if ware.is_out { ware.pot.is_cool() }
   }
+  // Each pot is as thick as its label says.
+  claim every ware in @wares { ware.pot.thickness == ware.piece.thickness }
+  // What's kept is never out of date, and each exposure is that of its own pot's place.
+  claim identical(@draft, draft_through(@wall))
+  claim @exposures.size == @wares.size
+  claim every i, ware in @wares { @exposures[i] == @draft.exposure(ware.piece.area()) }
 
 pub fn Kiln.new(firing: Firing) -> Kiln {
+  claim result.firing == firing and result.ticks_left == firing.minutes * 10
+  claim result.wares.map(ware => ware.piece) == firing.pieces()
+  claim every ware in result.wares {
+    not ware.is_out and ware.pot.heat == firing.heat and ware.pot.condition == :whole
+  }
+
+  claim every brick in result.wall.bricks { brick.fate == :standing }
+
   wall = Wall()
   draft = draft_through(wall)
   wares = firing.pieces().map(piece => Ware { piece, pot: Pot(piece.thickness, firing.heat) })
@@ -51,7 +65,12 @@ pub fn Kiln.ending(self) -> Ending? {
 pub fn Kiln.minutes_left(self) -> Int { @ticks_left.ceil_div(ticks_per_minute) }
 
 // The heat that this pot will lose in the next tick.
-pub fn Kiln.loss(self, index: Int) -> Int { @wares[index].pot.loss(@exposures[index]) }
+pub fn Kiln.loss(self, index: Int) -> Int {
+  require 0 <= index < @wares.size
+  claim result == @wares[index].pot.loss(draft_through(@wall).exposure(@wares[index].piece.area()))
+
+  @wares[index].pot.loss(@exposures[index])
+}
 
 pub fn Kiln.pace(self, index: Int) -> Int { pace(@wares[index].pot.thickness, @loss(index)) }
 
@@ -86,6 +105,13 @@ pub fn Kiln.lift(edit self, index: Int) {
 pub fn Kiln.tick(edit self) {
   // Time alone never brings a brick down.
   claim @wall == old @wall and @wares.size == old @wares.size
+  claim @ticks_left == old @ticks_left - 1
+
+  // Each pot inside is cooled once, by the air that reaches its own place through this wall.
+  claim every i, was in old @wares {
+    exposure = draft_through(@wall).exposure(was.piece.area())
+    @wares[i] == if was.is_out { was } else { Ware { ..was, pot: was.pot.cooled(exposure) } }
+  }
 
   // No pot is harmed out of the blue, or once it's out of the kiln.
   claim every i in 0..@wares.size {

@@ -40,6 +40,17 @@ test "an early draft cracks the thick crock in its path, and spares it from the 
   expect careful.wares[4].pot.condition == :whole
 }
 
+test "a tick cools each pot by the air that reaches its own place" {
+  var kiln = Kiln(:kitchen_ware)
+  pull_all(edit kiln, [(10, 8), (0, 8)])
+  kiln.tick()
+
+  // Each is 800° above the air, and loses that times its exposure over 10,000 * (mm + 12). The jug
+  // is right in the draft, at 596, and the teapot and the crock are out of its reach, at 90.
+  losses = kiln.wares.map(ware => 820_000 - ware.pot.heat)
+  expect losses[2..] == [400, 2804, 313]
+}
+
 test "the tenth fallen brick is a collapse" {
   var kiln = Kiln(:first_light)
   pull_all(edit kiln, [(0, 2), (0, 4), (0, 6), (0, 8), (8, 0)])

@@ -104,3 +104,10 @@ pub fn Pot.cool(edit self, exposure: Exposure) {
     @condition = :crazed
   }
 }
+
+// The pot as it would be a tick later. Claims use this, since they can't call a method that edits.
+pub fn Pot.cooled(self, exposure: Exposure) -> Pot {
+  var pot = copy self
+  pot.cool(exposure)
+  pot
+}
