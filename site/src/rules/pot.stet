@@ -36,17 +36,32 @@ pub type Pot {
 }
   claim @strain <= @warned_ticks * most_strain_per_tick
   claim (@warned_ticks == 0) == (@strain == 0)
-  claim if @strain > crazing_strain { @condition != :whole }
+  // No pot is whole once its strain is past halfway, or uncracked once it's at the end.
+  claim if 2 * @strain > cracking_strain { @condition != :whole }
   claim if @strain == cracking_strain { @condition == :cracked }
 
-pub fn Pot.new(thickness: Millimeters, heat: Heat) -> Pot { Pot { thickness, heat } }
+pub fn Pot.new(thickness: Millimeters, heat: Heat) -> Pot {
+  claim result.thickness == thickness and result.heat == heat
+  claim result.condition == :whole and result.strain == 0
+
+  Pot { thickness, heat }
+}
 
 pub fn Pot.degrees(self) -> Int { @heat.ceil_div(degree) }
 
-pub fn Pot.is_cool(self) -> Bool { @heat <= handling_heat }
+pub fn Pot.is_cool(self) -> Bool {
+  claim result == (@degrees() <= 200)
+
+  @heat <= handling_heat
+}
 
 // A cracked pot has nothing left to be warned of.
-pub fn Pot.is_warning(self) -> Bool { @strain > 0 and @condition != :cracked }
+pub fn Pot.is_warning(self) -> Bool {
+  // The ticks that are counted as warned are just those in which the warning is up.
+  claim result == (@warned_ticks > 0 and @condition != :cracked)
+
+  @strain > 0 and @condition != :cracked
+}
 
 // The heat that the pot would lose in the next tick. A thick pot holds on to its heat longer.
 pub fn Pot.loss(self, exposure: Exposure) -> Int {
@@ -55,14 +70,29 @@ pub fn Pot.loss(self, exposure: Exposure) -> Int {
   (@heat - air_heat) * exposure / ((@thickness + 12) * 10_000)
 }
 
+// A pot can bear to lose 120° a minute, divided by its thickness in millimeters. The figures are
+// written out, so that the claims don't take their limit from the code that they judge.
+spec fn is_too_fast(thickness: Int, loss: Int) -> Bool { loss * 10 * thickness > 120 * 1000 }
+
+// At the same heat and in the same draft, a thin pot is never strained while a thicker one is safe.
+pub proof fn thick_pots_suffer_first(thin: Pot, thick: Pot, exposure: Exposure) {
+  require thin.heat == thick.heat and thin.thickness <= thick.thickness
+
+  claim if is_too_fast(thin.thickness, thin.loss(exposure)) {
+    is_too_fast(thick.thickness, thick.loss(exposure))
+  }
+}
+
 // The pace of cooling, as a percentage of what a pot of this thickness can bear.
 pub fn pace(thickness: Millimeters, loss: Int) -> Int {
-  claim (result > 100) == (loss * thickness > safe_loss_at_one_mm)
+  claim (result > 100) == is_too_fast(thickness, loss)
 
   (loss * thickness * 100).ceil_div(safe_loss_at_one_mm)
 }
 
 pub fn safe_degrees_per_minute(thickness: Millimeters) -> Int {
+  claim result == 120 / thickness
+
   safe_loss_at_one_mm * ticks_per_minute / (thickness * degree)
 }
 
@@ -74,19 +104,25 @@ fn strain_change(percent: Int) -> Int {
 // Cools the pot for one tick.
 pub fn Pot.cool(edit self, exposure: Exposure) {
   spec was = old self
-  spec is_too_fast = was.loss(exposure) * was.thickness > safe_loss_at_one_mm
+  spec is_straining = is_too_fast(was.thickness, was.loss(exposure))
   claim @thickness == was.thickness and @heat == was.heat - was.loss(exposure)
 
-  // Strain builds just when the pot cools faster than its own thickness allows.
-  claim if is_too_fast {
+  // Strain builds just when the pot cools faster than its own thickness allows, and otherwise
+  // drains away.
+  claim if is_straining {
     @strain > was.strain or @condition == :cracked
   } else {
-    @strain <= was.strain
+    @strain < was.strain or @strain == 0
   }
 
   // Damage comes only from cooling too fast, and only after three seconds of unbroken warning.
   claim if @condition != was.condition {
-    is_too_fast and was.is_warning() and was.warned_ticks >= 30
+    is_straining and was.is_warning() and was.warned_ticks >= 30
+  }
+
+  // It doesn't craze until its strain is past halfway, or crack until that's at the end.
+  claim if @condition != was.condition {
+    if @condition == :crazed { 2 * @strain > cracking_strain } else { @strain == cracking_strain }
   }
 
   claim @warned_ticks == 0 or @warned_ticks == was.warned_ticks + 1
