@@ -9,16 +9,33 @@ pub const courses = 11
 pub const last_full_course = 8
 
 pub type Fate = standing | removed | fallen
-pub data Slot { course: u8, left: u8, right: u8 }
+pub data Slot { course: u8, left: u8, right: u8 } where left < right
 pub data Brick { slot: Slot, fate: Fate = :standing }
 pub data Tally { standing: Int, removed: Int, fallen: Int }
 
+spec fn covers(slot: Slot, x: Int) -> Bool { slot.left <= x < slot.right }
+
+// One brick bears another if it's in the course just below, and they share a half brick's length.
+spec fn bears(lower: Slot, upper: Slot) -> Bool {
+  upper.course - lower.course == 1 and any x in 0..256 { covers(lower, x) and covers(upper, x) }
+}
+
 pub fn Slot.rests_on(self, lower: Slot) -> Bool {
+  claim result == bears(lower, self)
+
+  // If the two share any half brick, they share the first that both of them reach.
+  spec first = max(@left, lower.left)
+  prove (covers(lower, first) and covers(self, first))
+    == (lower.left < @right and @left < lower.right)
   Int(lower.course) + 1 == @course and lower.left < @right and @left < lower.right
 }
 
 // A brick is supported by the floor, or by any standing brick that it rests on.
 pub fn is_supported(slot: Slot, bricks: [Brick]) -> Bool {
+  claim result
+    == (slot.course == 0
+      or any lower in bricks { lower.fate == :standing and bears(lower.slot, slot) })
+
   slot.course == 0 or bricks.any(lower => lower.fate == :standing and slot.rests_on(lower.slot))
 }
 
@@ -99,6 +116,9 @@ pub fn Wall.pull(edit self, pulled: Int) {
 
 // The bricks that have fallen since the wall was `earlier`.
 pub fn Wall.fallen_since(self, earlier: Wall) -> List<Int> {
+  claim result == range_list(0, @bricks.size)
+    .filter(i => @bricks[i].fate == :fallen and earlier.is_standing(i))
+
   var fallen = List<Int>()
   for i, brick in @bricks {
     if brick.fate == :fallen and earlier.is_standing(i) { fallen.push(i) }

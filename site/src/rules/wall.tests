@@ -10,6 +10,16 @@ test "the door is 67 bricks, which fill each course from side to side" {
   expect widths == [12, 12, 12, 12, 12, 12, 12, 12, 12, 10, 8]
 }
 
+test "no two bricks share a place, and each whole one straddles a joint in the course below" {
+  slots = Wall().bricks.map(it => it.slot)
+  for i, slot in slots {
+    expect slots[..i].all(earlier => earlier.course < slot.course or earlier.right <= slot.left)
+    if slot.course > 0 {
+      expect slots.count(lower => slot.rests_on(lower)) == slot.right - slot.left
+    }
+  }
+}
+
 test "a brick rests only on those that it overlaps in the course just below" {
   upper = Slot { course: 2, left: 2, right: 4 }
   beneath = [0, 1, 3, 4].map(left => Slot { course: 1, left: u8(left), right: u8(left + 2) })
