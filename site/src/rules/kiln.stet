@@ -2,7 +2,7 @@
 import ./draft { Draft, draft_through }
 import ./firings { Firing, Piece }
 import ./geometry { area_of }
-import ./pot { Exposure, Pot, pace, ticks_per_minute }
+import ./pot { Exposure, Pot, is_too_fast, pace, ticks_per_minute }
 import ./wall { Slot, Wall }
 
 // This many fallen bricks block the doorway, which ends the unloading.
@@ -15,6 +15,8 @@ pub data Ware { piece: Piece, pot: Pot, is_out: Bool = false }
 pub fn Ware.is_behind(self, slot: Slot) -> Bool {
   not @is_out and area_of(slot).overlap(@piece.area()) > 0.0
 }
+
+fn Ware.can_be_harmed(self) -> Bool { not @is_out and @pot.condition != :cracked }
 
 pub type Kiln {
   pub readonly firing: Firing,
@@ -56,6 +58,12 @@ fn exposures_in(draft: Draft, wares: [Ware]) -> List<Exposure> {
 }
 
 pub fn Kiln.ending(self) -> Ending? {
+  spec is_empty = every ware in @wares { ware.is_out }
+  spec has_collapsed = @wall.bricks.count(brick => brick.fate == :fallen) >= 10
+  claim (result == some(:emptied)) == is_empty
+  claim (result == some(:collapse)) == (has_collapsed and not is_empty)
+  claim (result is none) == (not is_empty and not has_collapsed and @ticks_left > 0)
+
   if @wares.all(ware => ware.is_out) { return :emptied }
   if @wall.tally().fallen >= collapse_at { return :collapse }
   if @ticks_left <= 0 { return :market }
@@ -72,19 +80,33 @@ pub fn Kiln.loss(self, index: Int) -> Int {
   @wares[index].pot.loss(@exposures[index])
 }
 
-pub fn Kiln.pace(self, index: Int) -> Int { pace(@wares[index].pot.thickness, @loss(index)) }
+pub fn Kiln.pace(self, index: Int) -> Int {
+  require 0 <= index < @wares.size
+  claim (result > 100) == is_too_fast(@wares[index].piece.thickness, @loss(index))
+
+  pace(@wares[index].pot.thickness, @loss(index))
+}
 
 pub fn Kiln.bricks_in_front(self, index: Int) -> Int {
   @wall.bricks.count(brick => brick.fate == :standing and @wares[index].is_behind(brick.slot))
 }
 
 pub fn Kiln.can_lift(self, index: Int) -> Bool {
+  require 0 <= index < @wares.size
+  spec is_uncovered = every brick in @wall.bricks {
+    brick.fate != :standing or not @wares[index].is_behind(brick.slot)
+  }
+
+  claim result == (not @wares[index].is_out and @wares[index].pot.degrees() <= 200 and is_uncovered)
+
   ware = @wares[index]
   not ware.is_out and ware.pot.is_cool() and @bricks_in_front(index) == 0
 }
 
 pub fn Kiln.pull(edit self, brick: Int) {
   require @wall.is_standing(brick)
+  claim @wall == old @wall.without(brick)
+  claim @firing == old @firing and @ticks_left == old @ticks_left
 
   // A falling brick never touches a pot.
   claim @wares == old @wares
@@ -97,7 +119,11 @@ pub fn Kiln.pull(edit self, brick: Int) {
 pub fn Kiln.lift(edit self, index: Int) {
   proved require 0 <= index < @wares.size and @can_lift(index)
   claim @wall == old @wall and @wares.size == old @wares.size and @wares[index].is_out
-  claim every i in 0..@wares.size { @wares[i].pot == (old @wares)[i].pot }
+  claim every i, was in old @wares {
+    @wares[i] == Ware { ..was, is_out: was.is_out or i == index }
+  }
+
+  claim @firing == old @firing and @ticks_left == old @ticks_left
 
   @wares[index].is_out = true
 }
@@ -132,12 +158,31 @@ pub fn Kiln.tick(edit self) {
 pub data Forecast { falling: List<Int>, shocked: List<Int> }
 
 pub fn Kiln.forecast(self, brick: Int) -> Forecast {
+  require @wall.is_standing(brick)
+  spec then = @wall.without(brick)
+
+  // It names just the bricks that the pull brings down.
+  claim every i in 0..@wall.bricks.size {
+    result.falling.has(i) == (@wall.bricks[i].fate == :standing and then.bricks[i].fate == :fallen)
+  }
+
+  // A pot that's now within its limit is named just if the pull takes it over.
+  claim every i, ware in @wares {
+    loss = ware.pot.loss(draft_through(then).exposure(ware.piece.area()))
+    if not ware.is_out and ware.pot.condition != :cracked and @pace(i) <= 100 {
+      result.shocked.has(i) == is_too_fast(ware.piece.thickness, loss)
+    }
+  }
+
   var after = copy self
   after.pull(brick)
   var shocked = List<Int>()
   for i, ware in @wares {
-    can_be_harmed = not ware.is_out and ware.pot.condition != :cracked
-    if can_be_harmed and after.pace(i) > max(100, @pace(i)) { shocked.push(i) }
+    invariant every j in 0..@wares.size {
+      shocked.has(j) == (j < i and @wares[j].can_be_harmed() and after.pace(j) > max(100, @pace(j)))
+    }
+
+    if ware.can_be_harmed() and after.pace(i) > max(100, @pace(i)) { shocked.push(i) }
   }
 
   Forecast { falling: after.wall.fallen_since(@wall), shocked }

@@ -80,3 +80,14 @@ test "the forecast warns against making a bad draft worse, but not against leavi
   expect kiln.forecast(brick_at(kiln.wall, 1, 5)).shocked == [2]
   expect kiln.forecast(brick_at(kiln.wall, 8, 0)).shocked.is_empty()
 }
+
+test "a pot is behind just the bricks that cover some part of its place" {
+  for ware in Kiln(each(Firing.all)).wares {
+    Piece { left, form, shelf, .. } = ware.piece
+    for brick in Wall().bricks {
+      is_level = shelf.course <= brick.slot.course < shelf.course + form.height
+      is_across = brick.slot.left < left + form.width and left < brick.slot.right
+      expect ware.is_behind(brick.slot) == (is_level and is_across)
+    }
+  }
+}

@@ -72,7 +72,7 @@ pub fn Pot.loss(self, exposure: Exposure) -> Int {
 
 // A pot can bear to lose 120° a minute, divided by its thickness in millimeters. The figures are
 // written out, so that the claims don't take their limit from the code that they judge.
-spec fn is_too_fast(thickness: Int, loss: Int) -> Bool { loss * 10 * thickness > 120 * 1000 }
+pub spec fn is_too_fast(thickness: Int, loss: Int) -> Bool { loss * 10 * thickness > 120 * 1000 }
 
 // At the same heat and in the same draft, a thin pot is never strained while a thicker one is safe.
 pub proof fn thick_pots_suffer_first(thin: Pot, thick: Pot, exposure: Exposure) {

@@ -114,6 +114,15 @@ pub fn Wall.pull(edit self, pulled: Int) {
   }
 }
 
+// The wall as it would be after a pull. Claims use this, since they can't call a method that edits.
+pub fn Wall.without(self, pulled: Int) -> Wall {
+  require @is_standing(pulled)
+
+  var wall = copy self
+  wall.pull(pulled)
+  wall
+}
+
 // The bricks that have fallen since the wall was `earlier`.
 pub fn Wall.fallen_since(self, earlier: Wall) -> List<Int> {
   claim result == range_list(0, @bricks.size)
