@@ -2,7 +2,7 @@
 import ./firings { Firing }
 import ./geometry { Point, area_of }
 import ./hand { Hand, Lure }
-import ./kiln { Forecast, Kiln }
+import ./kiln { Forecast, Kiln, Ware }
 import ./pot { Condition, ticks_per_minute }
 import ./wall { Slot }
 
@@ -55,7 +55,21 @@ fn appeal(slot: Slot, standing: [Slot], kiln: Kiln) -> F64 {
   (if is_on_top { 10.0 } else { 1.0 }) * (if is_in_the_way { 3.0 } else { 1.0 })
 }
 
+spec fn is_beneath(slot: Slot, place: Point) -> Bool {
+  F64(slot.left) <= place.x < F64(slot.right)
+    and F64(slot.course) <= place.y < F64(slot.course) + 1.0
+}
+
 pub fn Game.target(self) -> Target {
+  spec bricks = @kiln.wall.bricks
+  claim if result is :brick(i) {
+    @kiln.wall.is_standing(i) and is_beneath(bricks[i].slot, @hand.position())
+  } else {
+    every brick in bricks {
+      brick.fate != :standing or not is_beneath(brick.slot, @hand.position())
+    }
+  }
+
   place = @hand.position()
   brick = @kiln.wall.bricks.find_where(it => it.fate == :standing and area_of(it.slot).has(place))
   if brick is some(index) { return :brick(index) }
@@ -65,6 +79,12 @@ pub fn Game.target(self) -> Target {
 
 // What a press would do to the wall and the pots.
 pub fn Game.forecast(self) -> Forecast {
+  claim if @target() is :brick(i) {
+    result == @kiln.forecast(i)
+  } else {
+    result.falling.is_empty() and result.shocked.is_empty()
+  }
+
   if @target() is :brick(index) {
     @kiln.forecast(index)
   } else {
@@ -81,6 +101,23 @@ pub fn Game.press(edit self) -> List<Event> {
   }
 
   claim @kiln.wall.bricks.size == old @kiln.wall.bricks.size
+
+  // It does nothing else to the wall, and nothing at all once the game has ended.
+  spec was = old self
+  claim @kiln.wall
+    == if was.kiln.ending() is none and was.target() is :brick(i) {
+      was.kiln.wall.without(i)
+    } else {
+      was.kiln.wall
+    }
+
+  // It lifts the pot beneath the hand if that's ready, and no other. It harms none, and takes no
+  // time.
+  claim @kiln.wares.size == was.kiln.wares.size and @kiln.ticks_left == was.kiln.ticks_left
+  claim every i, ware in was.kiln.wares {
+    is_lifted = was.kiln.ending() is none and was.target() == :pot(i) and was.kiln.can_lift(i)
+    @kiln.wares[i] == Ware { ..ware, is_out: ware.is_out or is_lifted }
+  }
 
   if @kiln.ending() is not none { return [] }
   match @target() {
@@ -101,6 +138,8 @@ pub fn Game.press(edit self) -> List<Event> {
 
 // Moves the hand and leaves the kiln as it is, for before the clock starts.
 pub fn Game.wander(edit self, ms: F64) {
+  claim identical(@kiln, old @kiln)
+
   @hand.advance(ms)
   if @hand.is_restless() { @hand.move_on(lures_in(@kiln)) }
 }

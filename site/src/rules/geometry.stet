@@ -19,7 +19,10 @@ pub fn Point.distance_to_segment(self, from: Point, to: Point) -> F64 {
 }
 
 pub fn area_of(slot: Slot) -> Area {
-  width = F64(slot.right) - F64(slot.left)
+  claim result.left == F64(slot.left) and result.right() == F64(slot.right)
+  claim result.bottom == F64(slot.course) and result.top() == F64(slot.course) + 1.0
+
+  width = F64(slot.right - slot.left)
   Area { left: F64(slot.left), bottom: F64(slot.course), width, height: 1.0 }
 }
 
