@@ -3,10 +3,14 @@ import widgets/shortcuts
 import ./briefing { Briefing }
 import ./gauges { BrickCount, MarketClock, WareList }
 import ./results { Results }
+import ./rules/game { Game, is_brief }
 import ./session
 import ./sound
 import ./stage { Stage }
 import ./words { press_label }
+
+// However long the browser stalls, the game moves on by no more than a tenth of a second at once.
+claim before Game.advance(_, ms) { is_brief(ms) }
 
 type Shortcut = press | pause | mute
 

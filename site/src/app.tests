@@ -59,6 +59,15 @@ test "a pause stops the clock, and the press that ends it pulls nothing" {
   expect clock(tab)[0] == "6:03" and tally(tab)[1] == "0"
 }
 
+test "a slow frame counts for only a tenth of a second" {
+  tab = open_game()
+  tab.set_frame_rate(1)
+  wait(1s)
+  tab.press("space")
+  wait(25s)
+  expect clock(tab) == ["6:02", "118 min to market"]
+}
+
 test "leaving the tab pauses the game" {
   tab = open_game()
   tab.press("space")

@@ -25,6 +25,8 @@ pub type Event =
   | cooled(ware: Int)
 
 pub type Game { pub readonly kiln: Kiln, pub readonly hand: Hand, unspent_ms: F64 = 0.0 }
+  // No time is saved up, to be spent in a rush later.
+  claim if @unspent_ms >= 100.0 { @kiln.ending() is not none }
 
 pub fn Game.new(firing: Firing, seed: Int) -> Game {
   kiln = Kiln(firing)
@@ -144,14 +146,45 @@ pub fn Game.wander(edit self, ms: F64) {
   if @hand.is_restless() { @hand.move_on(lures_in(@kiln)) }
 }
 
+// Whether a frame took no more than a tenth of a second.
+pub spec fn is_brief(ms: F64) -> Bool { not (ms > 100.0) }
+
 pub fn Game.advance(edit self, ms: F64) -> List<Event> {
   claim @kiln.wall == old @kiln.wall
+  claim if old @kiln.ending() is not none { identical(@kiln, old @kiln) }
+
+  // A frame of up to a tenth of a second is at most two ticks. So any pot that it harms had been
+  // warning for all but the last tick of its three seconds when the frame before was drawn.
+  claim @kiln.wares.size == old @kiln.wares.size
+  claim if is_brief(ms) { 0 <= old @kiln.ticks_left - @kiln.ticks_left <= 2 }
+  claim every i, was in old @kiln.wares {
+    if is_brief(ms) and @kiln.wares[i].pot.condition != was.pot.condition {
+      was.pot.is_warning() and was.pot.warned_ticks >= 29
+    }
+  }
 
   if @kiln.ending() is not none { return [] }
   @wander(ms)
   @unspent_ms += ms
   var events = List<Event>()
   while @unspent_ms >= tick_ms and @kiln.ending() is none {
+    spec ticks = old @kiln.ticks_left - @kiln.ticks_left
+
+    invariant ticks >= 0 and @kiln.wares.size == old @kiln.wares.size
+    invariant if is_brief(ms) {
+      ticks <= 2
+        and (ticks < 2 or not (@unspent_ms > 3.0))
+        and (ticks < 1 or not (@unspent_ms > 102.0))
+        and not (@unspent_ms > 201.0)
+    }
+
+    invariant every i, was in old @kiln.wares {
+      pot = @kiln.wares[i].pot
+      pot.warned_ticks <= was.pot.warned_ticks + ticks
+        and (pot.condition == was.pot.condition
+          or (was.pot.condition != :cracked and was.pot.warned_ticks + ticks > 30))
+    }
+
     @unspent_ms -= tick_ms
     events.append(tick(edit @kiln))
   }

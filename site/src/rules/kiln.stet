@@ -147,6 +147,9 @@ pub fn Kiln.tick(edit self) {
     }
   }
 
+  // A tick counts as no more than one tick of warning.
+  claim every i, was in old @wares { @wares[i].pot.warned_ticks <= was.pot.warned_ticks + 1 }
+
   @ticks_left -= 1
   for i in 0..@wares.size {
     if not @wares[i].is_out { @wares[i].pot.cool(@exposures[i]) }
