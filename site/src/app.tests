@@ -1,4 +1,4 @@
-import test_tabs { BrowserTab, css, open_blank_tab, wait }
+import test_tabs { BrowserTab, becomes_true, css, open_blank_tab, wait }
 import ./driving { open_game, tally }
 
 with test_tabs
@@ -47,6 +47,14 @@ test "the space bar, the picture and the button each pull exactly one brick" {
   expect tally(tab) == ["66", "1", "0 of 10"]
 }
 
+test "a right click pulls nothing" {
+  tab = open_game()
+  tab.press("space")
+  tab.right_click(css("#kiln"))
+  tab.right_click("Pull the brick")
+  expect tally(tab) == ["67", "0", "0 of 10"]
+}
+
 test "a pause stops the clock, and the press that ends it pulls nothing" {
   tab = open_game()
   tab.press("space")
@@ -76,6 +84,34 @@ test "leaving the tab pauses the game" {
   tab.show()
   wait(2s)
   expect tab.is_visible("Carry on") and clock(tab)[0] == "6:00"
+}
+
+test "leaving the window pauses the game, though the page is still in view" {
+  tab = open_game()
+  tab.press("space")
+  for _ in ["Pause", "Mute", "Pull"] { tab.press("tab") }
+  wait(1500ms)
+  expect tab.is_focused(css("#press")) and not tab.is_visible("Paused") and clock(tab)[0] == "6:01"
+
+  // Tabbing past the last control takes the focus out of the window, as choosing another one does.
+  tab.press("tab")
+  expect becomes_true(30s, () => tab.is_visible("Paused"))
+  paused_at = clock(tab)
+  wait(10s)
+  expect tab.is_visible("Carry on") and clock(tab) == paused_at
+}
+
+test "P ends a pause as well as starting one, but doesn't start a game" {
+  tab = open_game()
+  tab.press("p")
+  tab.press("p")
+  expect tab.is_visible("Start unbricking")
+  tab.press("space")
+  tab.press("p")
+  expect tab.is_visible("Paused")
+  tab.press("p")
+  wait(1500ms)
+  expect not tab.is_visible("Paused") and clock(tab)[0] == "6:01"
 }
 
 test "starting over rebuilds the wall and winds back the clock" {
