@@ -4,10 +4,13 @@ import ./briefing { Briefing }
 import ./gauges { BrickCount, MarketClock, WareList }
 import ./results { Results }
 import ./rules/game { Game, is_brief }
+import ./seeds { RandomSeeds, Seeds }
 import ./session
 import ./sound
 import ./stage { Stage }
 import ./words { press_label }
+
+with Seeds = RandomSeeds {}
 
 // However long the browser stalls, the game moves on by no more than a tenth of a second at once.
 claim before Game.advance(_, ms) { is_brief(ms) }

@@ -1,5 +1,5 @@
 // Helpers for the page tests, which play by what the page shows.
-import test_tabs { BrowserTab, css, open_tab, wait }
+import test_tabs { BrowserTab, TestColor, css, open_tab, wait }
 
 pub fn open_game() -> BrowserTab {
   tab = open_tab("/")
@@ -11,6 +11,17 @@ pub fn open_game() -> BrowserTab {
 }
 
 pub fn tally(tab: BrowserTab) -> List<Text> { tab.texts(css(".tally dd")) }
+
+// The color at a place on the door, in half bricks from the left and courses from the floor.
+pub fn color_at(tab: BrowserTab, x: F64, y: F64) -> TestColor {
+  box = tab.bounding_box(css("#kiln"))
+  scale = min(box.width / 15.8, box.height / 19.0)
+  tab.color_at(
+    css("#kiln"),
+    box.width / 2.0 + (x - 6.0) * scale,
+    box.height / 2.0 - (y - 5.2) * scale,
+  )
+}
 
 // Plays to the end, and presses whenever the button's label begins in one of these ways.
 pub fn play_out(tab: BrowserTab, labels: [Str]) {

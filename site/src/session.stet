@@ -6,6 +6,7 @@ import ./rules/game { Event, Game }
 import ./rules/kiln { Ending }
 import ./rules/records { Records }
 import ./rules/sale { sell }
+import ./seeds { Seeds }
 import ./sound
 import ./words { announcement }
 
@@ -17,7 +18,7 @@ const longest_frame_ms = 100.0
 
 pub live saved = storage.slot("records", Records {})
 
-pub var game = Game(@saved.value.next_to_play(), new_seed())
+pub var game = Game(@saved.value.next_to_play(), Seeds.draw())
 pub var journal = Journal {}
 pub var phase = Phase.ready
 pub var latest_news = ""
@@ -26,8 +27,6 @@ pub var latest_news = ""
 pub var is_new_best = false
 
 pub live forecast = @game.forecast()
-
-fn new_seed() -> Int { Random.below(1_000_000_000) }
 
 // The game's one button.
 pub fn press() {
@@ -50,7 +49,7 @@ pub fn toggle_pause() {
 pub fn start_over() { choose(@game.kiln.firing) }
 
 pub fn choose(firing: Firing) {
-  @game = Game(firing, new_seed())
+  @game = Game(firing, Seeds.draw())
   @journal = Journal {}
   @latest_news = ""
   @phase = :ready

@@ -2,20 +2,9 @@
 import test_tabs { BrowserTab, TestColor, css, wait }
 import ./rules/geometry { area_of }
 import ./rules/wall { Wall }
-import ./driving { open_game, play_carefully, tally }
+import ./driving { color_at, open_game, play_carefully, tally }
 
 with test_tabs
-
-// The color at a place on the door, in half bricks from the left and courses from the floor.
-fn color_at(tab: BrowserTab, x: F64, y: F64) -> TestColor {
-  box = tab.bounding_box(css("#kiln"))
-  scale = min(box.width / 15.8, box.height / 19.0)
-  tab.color_at(
-    css("#kiln"),
-    box.width / 2.0 + (x - 6.0) * scale,
-    box.height / 2.0 - (y - 5.2) * scale,
-  )
-}
 
 fn is_brick(color: TestColor) -> Bool { color.a == 255 and color.r > color.g > color.b > 60 }
 

@@ -61,6 +61,23 @@ test "the hand never jumps or leaves the door" (seed: u32) {
   }
 }
 
+test "the hand comes to rest at each stop of its route in turn" (seed: u32) {
+  var game = Game(:great_fair, seed)
+  route = copy game.hand.route
+  for i, stop in route {
+    // Once in a long while it chooses to stay where it is, which makes one rest of two.
+    if i > 0 and stop == route[i - 1] { continue }
+    var resting_ms = 0
+    while game.hand.route[0] == stop and resting_ms < 1000 {
+      if game.hand.position().distance_to(stop) < 0.001 { resting_ms += 10 }
+      game.wander(10.0)
+    }
+
+    // That's long enough for a player to press there.
+    expect 300 <= resting_ms < 1000
+  }
+}
+
 test "the hand hovers over the hot pots when every brick has gone" {
   var kiln = Kiln(:first_light)
   lower_to(edit kiln, 0)

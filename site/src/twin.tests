@@ -1,0 +1,46 @@
+// Helpers that play one game twice, frame for frame: on the page, and by the rules alone. A test
+// then knows what the page ought to be showing. It has to say `with Seeds = KnownSeed {}`.
+import test_tabs { BrowserTab, TestColor, wait }
+import ./rules/firings { Firing }
+import ./rules/game { Game }
+import ./rules/geometry { Point }
+import ./driving { color_at, open_game }
+import ./seeds { Seeds }
+
+const seed = 7
+
+pub data KnownSeed {}
+
+pub KnownSeed is Seeds {
+  fn draw(self) -> Int { seed }
+}
+
+pub data Twin { tab: BrowserTab, game: Game }
+
+// Opens the page, and starts the clock.
+pub fn Twin.new(firing: Firing) -> Twin {
+  tab = open_game()
+  tab.resize(1000, 700)
+  tab.click(firing.title)
+  tab.press("space")
+  Twin { tab, game: Game(firing, seed) }
+}
+
+pub fn Twin.next_frame(edit self) {
+  wait(100ms)
+  _ = @game.advance(100.0)
+}
+
+pub fn Twin.press(edit self) {
+  @tab.press("space")
+  _ = @game.press()
+}
+
+pub fn Twin.color_near(self, place: Point, dx: F64 = 0.0, dy: F64 = 0.0) -> TestColor {
+  color_at(@tab, place.x + dx, place.y + dy)
+}
+
+pub fn is_color(color: TestColor, hex: Int) -> Bool {
+  wanted = [hex >> 16, (hex >> 8) & 255, hex & 255]
+  (color.r - wanted[0]).abs() + (color.g - wanted[1]).abs() + (color.b - wanted[2]).abs() <= 12
+}
