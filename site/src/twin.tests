@@ -26,9 +26,22 @@ pub fn Twin.new(firing: Firing) -> Twin {
   Twin { tab, game: Game(firing, seed) }
 }
 
-pub fn Twin.next_frame(edit self) {
-  wait(100ms)
-  _ = @game.advance(100.0)
+pub fn Twin.pass_frames(edit self, count: Int) {
+  for _ in 0..count { _ = @game.advance(100.0) }
+  wait(100ms * count)
+}
+
+// Passes frames until the game is as wanted. The page catches up at the end, since one long wait is
+// much quicker than many short ones.
+pub fn Twin.pass_until(edit self, is_wanted: fn(Game) -> Bool) {
+  var count = 0
+  while not is_wanted(@game) {
+    if @game.kiln.ending() is not none { panic("the game ended first") }
+    _ = @game.advance(100.0)
+    count += 1
+  }
+
+  wait(100ms * count)
 }
 
 pub fn Twin.press(edit self) {
@@ -44,3 +57,5 @@ pub fn is_color(color: TestColor, hex: Int) -> Bool {
   wanted = [hex >> 16, (hex >> 8) & 255, hex & 255]
   (color.r - wanted[0]).abs() + (color.g - wanted[1]).abs() + (color.b - wanted[2]).abs() <= 12
 }
+
+pub fn is_resting(game: Game) -> Bool { game.hand.position().distance_to(game.hand.route[0]) < 0.001 }

@@ -1,7 +1,8 @@
 import test_tabs { TestColor }
 import ../rules/firings { Shelf }
+import ../rules/game { Game }
 import ../seeds { Seeds }
-import ../twin { KnownSeed, Twin, is_color }
+import ../twin { KnownSeed, Twin, is_color, is_resting }
 
 with test_tabs, Seeds = KnownSeed {}
 
@@ -14,8 +15,8 @@ fn may_be_hidden(place: Point) -> Bool {
 
 test "the glove's fingertips are on the place that a press would act on, even on the move" {
   var twin = Twin(:first_light), frames_between_stops = 0
-  for _ in 0..80 {
-    twin.next_frame()
+  for _ in 0..40 {
+    twin.pass_frames(2)
     place = twin.game.hand.position()
     if may_be_hidden(place) { continue }
 
@@ -33,8 +34,8 @@ fn is_chalk(color: TestColor) -> Bool { color.r > 200 and color.g > 190 and colo
 
 test "a dot marks each of the next two places where the hand will stop" {
   var twin = Twin(:first_light), dots_seen = [0, 0]
-  for _ in 0..60 {
-    twin.next_frame()
+  for _ in 0..30 {
+    twin.pass_frames(2)
     for i, stop in twin.game.hand.route[..2] {
       // The glove and its cuff hang down from the fingertips.
       place = twin.game.hand.position()
@@ -46,4 +47,71 @@ test "a dot marks each of the next two places where the hand will stop" {
   }
 
   expect dots_seen.all(count => count >= 5)
+}
+
+table Outline | hex: Int {
+  white       | 0xfffaeb
+  yellow      | 0xffd23f
+  red         | 0xff4d5e
+}
+
+// The commonest outline color around a brick's edge. The glove and a pot's tag may hide most of it.
+fn outline_of(twin: Twin, brick: Int) -> Outline? {
+  place = area_of(twin.game.kiln.wall.bricks[brick].slot)
+  x = place.width / 2.0
+  edge = [-1.0, 1.0].flat_map(side => {
+    [(side * x, 0.25), (side * x, -0.25), (side * (x - 0.2), 0.5), (side * (x - 0.2), -0.5)]
+  })
+
+  colors = edge.map(((dx, dy)) => twin.color_near(place.middle(), dx: dx, dy: dy))
+  found = colors.filter_map(color => Outline.all.first_where(it => is_color(color, it.hex)))
+  found.max_by(outline => found.count(it => it == outline))
+}
+
+// Tries the pull on a copy of the game, and sees what comes of it.
+fn outline_due(game: Game) -> Outline {
+  var after = copy game
+  _ = after.press()
+  if after.kiln.wall.tally().fallen > game.kiln.wall.tally().fallen { return :red }
+  for i in 0..game.kiln.wares.size {
+    if after.kiln.pace(i) > 100 { return :yellow }
+  }
+
+  :white
+}
+
+test "a brick's outline is red if others would fall, yellow if a pot would suffer, or else white" {
+  set_time_limit(120s)
+  var twin = Twin(:kitchen_ware), seen = Set<Outline>()
+
+  // With one gap at the top, any low one would make a draft.
+  twin.press()
+  for _ in 0..50 {
+    twin.pass_frames(4)
+    :brick(brick) = twin.game.target() else continue
+    due = outline_due(twin.game)
+    expect outline_of(twin, brick) == some(due)
+    seen.add(due)
+  }
+
+  expect seen.size == 3
+}
+
+// A gap is darker than any brick, or bluer if air comes in by it, wherever no wisp is passing.
+fn looks_open(twin: Twin, brick: Int) -> Bool {
+  middle = area_of(twin.game.kiln.wall.bricks[brick].slot).middle()
+  colors = [-0.35, 0.0, 0.35].map(dx => twin.color_near(middle, dx: dx, dy: 0.3))
+  colors.any(color => color.g < 60 or color.b > color.g)
+}
+
+test "the bricks that are tinted red are those that fall, and they leave gaps" {
+  var twin = Twin(:first_light)
+  twin.pass_until(game => is_resting(game) and not game.forecast().falling.is_empty())
+  :brick(pulled) = twin.game.target() else panic("the hand is over no brick")
+  [falling] = twin.game.forecast().falling else panic("more than one brick would fall")
+  tint = twin.color_near(area_of(twin.game.kiln.wall.bricks[falling].slot).middle(), dy: 0.3)
+  expect tint.r > 2 * tint.g - 30 and not looks_open(twin, falling) and not looks_open(twin, pulled)
+  twin.press()
+  twin.pass_frames(20)
+  expect looks_open(twin, falling) and looks_open(twin, pulled)
 }
