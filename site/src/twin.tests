@@ -59,3 +59,24 @@ pub fn is_color(color: TestColor, hex: Int) -> Bool {
 }
 
 pub fn is_resting(game: Game) -> Bool { game.hand.position().distance_to(game.hand.route[0]) < 0.001 }
+
+// A hasty player looks on for a minute. Then they lift what they can, and pull any brick that won't
+// bring others down, whatever it does to the pots.
+fn would_press_hastily(game: Game) -> Bool {
+  if not is_resting(game) or game.kiln.minutes_left() == game.kiln.firing.minutes { return false }
+  match game.target() {
+    :brick(_) => game.forecast().falling.is_empty()
+    :pot(index) => game.kiln.can_lift(index)
+    :nothing => false
+  }
+}
+
+pub fn Twin.play_hastily_until(edit self, is_wanted: fn(Game) -> Bool) {
+  while not is_wanted(@game) {
+    if would_press_hastily(@game) {
+      @press()
+    } else {
+      @pass_until(game => is_wanted(game) or would_press_hastily(game))
+    }
+  }
+}
