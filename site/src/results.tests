@@ -1,5 +1,7 @@
 import test_tabs { css, wait }
 import ./driving { open_game, play_carefully, play_out, tally }
+import ./seeds { Seeds }
+import ./twin { KnownSeed, Twin }
 
 with test_tabs
 
@@ -19,6 +21,28 @@ test "heeding the button brings every pot to market, and leads on to the next fi
   tab.reload()
   expect tab.texts(css("fieldset small")) == ["{54 + early / 2} coins"]
   expect tab.count(css("fieldset .earned")) == 3
+}
+
+test "a hasty morning sells its spoiled pots for less, and leaves a better record as it was"
+    with Seeds = KnownSeed {} {
+  set_time_limit(180s)
+  var twin = Twin(:overslept)
+  tab = twin.tab
+  tab.resize(640, 400)
+  tab.store(:local, "records", `{"bests":{"overslept":{"coins":82,"stars":1}}}`)
+  twin.play_hastily_until(game => game.kiln.ending() is not none)
+  expect twin.game.kiln.minutes_left() == 49 and twin.game.kiln.wall.tally().removed == 51
+  twin.pass_frames(25)
+  expect tab.texts(css("#headline")) == ["Off to market"]
+  expect tab.texts(css(".stars .earned")) == ["Kiln emptied", "No brick fell"]
+  expect tab.texts(css(".stall small"))
+    == ["whole · 8", "crazed · 11", "whole · 26", "whole · 12", "cracked · 0"]
+  expect tab.texts(css(".takings dt"))
+    == ["Pots sold", "49 minutes early", "Bricks: 16 standing, 51 removed, 0 fallen", "Takings"]
+  expect tab.texts(css(".takings dd")) == ["57", "+24", "0", "81 coins"]
+  tab.click("Try again")
+  expect tab.is_checked("Overslept") and tab.texts(css("fieldset small")) == ["82 coins"]
+  expect tab.count(css("fieldset .earned")) == 2
 }
 
 test "pulling every brick collapses the wall, and every brick is accounted for" {

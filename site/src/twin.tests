@@ -58,7 +58,9 @@ pub fn is_color(color: TestColor, hex: Int) -> Bool {
   (color.r - wanted[0]).abs() + (color.g - wanted[1]).abs() + (color.b - wanted[2]).abs() <= 12
 }
 
-pub fn is_resting(game: Game) -> Bool { game.hand.position().distance_to(game.hand.route[0]) < 0.001 }
+pub fn is_resting(game: Game) -> Bool {
+  game.hand.position().distance_to(game.hand.route[0]) < 0.001
+}
 
 // A hasty player looks on for a minute. Then they lift what they can, and pull any brick that won't
 // bring others down, whatever it does to the pots.

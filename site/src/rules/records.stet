@@ -14,6 +14,7 @@ pub fn Records.best(self, firing: Firing) -> Best { @bests.get(firing.name) else
 pub fn Records.add(edit self, firing: Firing, coins: Int, stars: Int) {
   claim @best(firing).coins == max(coins, old @best(firing).coins)
   claim @best(firing).stars == max(stars, old @best(firing).stars)
+  claim every other in Firing.all { other == firing or @best(other) == (old self).best(other) }
 
   // A bad morning never costs the player a record.
   claim every name, was in old @bests {

@@ -19,6 +19,7 @@ pub fn price_of(ware: Ware) -> Int {
   claim 0 <= result <= ware.piece.form.price
   claim (result == ware.piece.form.price) == (ware.is_out and ware.pot.condition == :whole)
   claim (result == 0) == (not ware.is_out or ware.pot.condition == :cracked)
+  claim if ware.is_out and ware.pot.condition == :crazed { 2 * result == ware.piece.form.price }
 
   if not ware.is_out { return 0 }
   match ware.pot.condition {
@@ -29,7 +30,16 @@ pub fn price_of(ware: Ware) -> Int {
 }
 
 pub fn sell(kiln: Kiln) -> Sale {
+  spec is_empty = every ware in kiln.wares { ware.is_out }
+  spec is_unharmed = every ware in kiln.wares { ware.pot.condition == :whole }
+  spec fell = kiln.wall.bricks.count(brick => brick.fate == :fallen)
   claim result.total >= 0
+  claim result.total == max(0, result.pots + result.early_bonus - result.breakage)
+  claim result.pots == kiln.wares.sum(price_of) and result.breakage == 2 * fell
+  claim result.early_bonus == if is_empty { kiln.minutes_left() / 2 } else { 0 }
+  claim result.stars.has(:emptied) == is_empty
+  claim result.stars.has(:unharmed) == (is_empty and is_unharmed)
+  claim result.stars.has(:tidy) == (is_empty and fell == 0)
 
   is_emptied = kiln.wares.all(ware => ware.is_out)
   fallen = kiln.wall.tally().fallen
