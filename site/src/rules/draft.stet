@@ -19,6 +19,12 @@ pub data Stream { inlet: Point, outlet: Point, strength: F64 }
 pub data Draft { gaps: List<Area>, streams: List<Stream> }
 
 pub fn draft_through(wall: Wall) -> Draft {
+  // Air passes wherever a brick has been removed or has fallen, and nowhere else.
+  claim identical(
+    result.gaps,
+    wall.bricks.filter(it => it.fate is :removed | :fallen).map(it => area_of(it.slot)),
+  )
+
   gaps = wall.bricks.filter(brick => brick.fate != :standing).map(brick => area_of(brick.slot))
   Draft { streams: streams_between(gaps), gaps }
 }
