@@ -86,7 +86,11 @@ test "a crack shows through the bricks that hide a pot" {
 test "each pot looks whole, crazed or cracked, as it is, on the bench and at market" {
   set_time_limit(180s)
   var twin = Twin(:overslept)
+
+  // A small window is quicker to play in, and a large one shows the hairlines.
+  twin.tab.resize(640, 400)
   twin.play_hastily_until(game => game.kiln.ending() is not none)
+  twin.tab.resize(1000, 700)
   conditions = twin.game.kiln.wares.map(ware => ware.pot.condition)
   expect conditions == [:whole, :crazed, :whole, :whole, :cracked]
   twin.pass_frames(15)
