@@ -37,33 +37,65 @@ The brief, SPEC.md, is loose, so the numbers here are this game's own choices.
 
 ## What's proved
 
-- No brick stands without support, and none has fallen that still has any. Only a pull changes the
-  wall, and time never does. A brick that has gone never comes back. Which bricks rest on which is
-  only tested, and that a new door is soundly laid is checked each time that one is built.
+The proofs are of the calls that return, and none says what's drawn.
+
+**The wall**
+
+- No brick stands without support, and none has fallen that still has any. A brick rests on just
+  those that it overlaps in the course below. Only a pull changes the wall, and time never does. A
+  brick that has gone never comes back. That a new door is soundly laid is checked each time that
+  one is built.
 - Every brick is counted just once, as standing, removed or fallen, and a pull neither adds nor
   loses one.
-- During a game, a press removes the brick that was found beneath the hand, and no other. Finding
-  that brick is only tested.
-- Until a pot has cracked, its strain builds just when it cools faster than its own thickness
-  allows. It's harmed only while that's so, and only after three seconds of unbroken warning. It
-  crazes before it cracks, and never mends. That the warning is drawn is only tested.
-- Pulling a brick and lifting a pot do no damage in themselves, and a pot that's out of the kiln is
-  cool and comes to no more harm.
-- A pot fetches its full price just when it's out and whole, and nothing just when it's cracked or
-  still inside. Takings are never negative, and adding a result never lowers a record.
+- During a game, a press removes the standing brick that covers the hand's place, and no other.
+  Where the hand is, and that the glove is drawn there, are only tested.
+
+**The pots**
+
+- In each tick, every pot in the kiln is cooled once, by the exposure of its own place behind the
+  wall as it then stands. The draft that's kept is never out of date, and its gaps are just the
+  bricks that have gone. How much air those gaps let through, and how much heat that takes from a
+  pot, are only tested.
+- Until a pot has cracked, its strain builds just when it loses more than 120° a minute divided by
+  its own thickness, and otherwise drains away. At the same heat and in the same draft, a thin pot
+  is never over its limit while a thicker one is within its own.
+- A pot is harmed only while it cools too fast, and only after thirty ticks of unbroken warning,
+  which are three seconds. It crazes just when its strain passes halfway, cracks just when that
+  reaches the end, and never mends. That the warning is drawn is only tested.
+- No stall can skip that warning. The page never moves the game on by more than a tenth of a second
+  at once, which is at most two ticks. This rests on Stet's experimental model of a page.
+- A press harms no pot. It lifts the one that was found beneath the hand, just if that's uncovered
+  and down to 200°. Finding that pot, and which bricks cover it, are only tested. A pot that's out
+  of the kiln comes to no more harm.
+
+**The forecast and the market**
+
+- The forecast names just the bricks that a pull would bring down. Of the uncracked pots inside
+  that are within their limits, it names just those that the pull would take over them. What it
+  says of a pot that's already over its limit is only tested.
+- A game ends just when the kiln is empty, ten bricks have fallen or the time is up. After that,
+  neither time nor a press changes the wall or a pot.
+- Prices, breakage, the bonus for the minutes on the clock and each star are as the rules above say,
+  and takings are never negative. Adding a result never lowers a record, or changes another
+  firing's.
 
 ## What's only tested
 
-- The draft: which way it runs, which pots it reaches and how fast it cools them.
-- The hand's path, the warning of what a pull would do, the clock and the ways that a game ends.
-- Half prices, the bonus, breakage and stars.
+- The draft: which way it runs, which pots it reaches and how fast it cools them. Each pot's
+  exposure is compared with a slow model, on generated walls.
+- The hand's path, and that the clock runs at a minute a second.
 - That each firing can be won. A scripted player who heeds the outlines has to unload it flawlessly
   in at least seven games of ten, and one who pulls every brick in none.
 - The page. Tests play whole games, and read back the panel, the results and the saved records. They
-  read the canvas's pixels for a gap, a stacked brick, rubble, cold air, a warning and the bench.
+  pause it by a key, by leaving the window and by hiding the tab. A test's tab always loses the
+  focus as it's hidden, so none shows that hiding alone would pause the game.
+- The picture. Tests play a game by the rules alone beside the page's, and compare the canvas's
+  pixels with it: the glove and its dots, the three colors of outline, the bricks that would fall,
+  the length of each strain bar, and crazing and cracks. They also look for a gap, a stacked brick,
+  rubble, cold air, the red of a warning and the pots on the bench.
 
-The rest of the picture was checked by eye. The sounds run in the tests, but nobody has listened to
-them.
+The rest of the picture, such as the words on it, was checked by eye. Most of the sounds run in the
+tests, but nobody has listened to them.
 
 ## The code
 
@@ -72,6 +104,8 @@ Everything is in site/src.
 - rules/ has the game, with no vars or views. Begin with wall.stet and pot.stet.
 - picture/ draws on the canvas, from the game and a journal of what has happened in it.
 - session.stet has the state, and app.stet puts the views together.
+- twin.tests has the helpers that play a game on the page and by the rules at once. They fix its
+  seed through the port in seeds.stet.
 
 The page uses Stet's look, icons, dialog and shortcuts. It leaves out extra/data_table, since the
 pots are live gauges with nothing to sort or filter, and toasts, since news of a pot belongs on the
