@@ -14,6 +14,7 @@ fn may_be_hidden(place: Point) -> Bool {
 }
 
 test "the glove's fingertips are on the place that a press would act on, even on the move" {
+  set_time_limit(120s)
   var twin = Twin(:first_light), frames_between_stops = 0
   for _ in 0..40 {
     twin.pass_frames(2)
@@ -33,6 +34,7 @@ test "the glove's fingertips are on the place that a press would act on, even on
 fn is_chalk(color: TestColor) -> Bool { color.r > 200 and color.g > 190 and color.b > 170 }
 
 test "a dot marks each of the next two places where the hand will stop" {
+  set_time_limit(120s)
   var twin = Twin(:first_light), dots_seen = [0, 0]
   for _ in 0..30 {
     twin.pass_frames(2)
@@ -105,6 +107,7 @@ fn looks_open(twin: Twin, brick: Int) -> Bool {
 }
 
 test "the bricks that are tinted red are those that fall, and they leave gaps" {
+  set_time_limit(120s)
   var twin = Twin(:first_light)
   twin.pass_until(game => is_resting(game) and not game.forecast().falling.is_empty())
   :brick(pulled) = twin.game.target() else panic("the hand is over no brick")

@@ -26,7 +26,7 @@ fn has_notch_halfway(twin: Twin, ware: Ware) -> Bool {
   twin.color_near(foot_of(ware), dy: 0.41).g > 150
 }
 
-test "every strained pot has a bar, which fills to the notch as it crazes and to the end as it cracks" {
+test "a strained pot's bar fills to the notch as it crazes, and to the end as it cracks" {
   set_time_limit(120s)
   var twin = Twin(:top_heavy), harms = Set<Condition>()
   twin.play_hastily_until(game => game.kiln.wares.count(ware => ware.pot.is_warning()) >= 3)
