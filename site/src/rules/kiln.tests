@@ -81,6 +81,28 @@ test "the forecast warns against making a bad draft worse, but not against leavi
   expect kiln.forecast(brick_at(kiln.wall, 8, 0)).shocked.is_empty()
 }
 
+test "the forecast warns of a pull that adds a little to a strained pot's draft, and so crazes it" {
+  jug = 2
+  var kiln = Kiln(:great_fair)
+  for (ticks, place) in [(27, (1, 1)), (28, (6, 0)), (25, (4, 2))] {
+    for _ in 0..ticks { kiln.tick() }
+    pull_all(edit kiln, [place])
+  }
+
+  pass_minutes(edit kiln, 2)
+  brick = brick_at(kiln.wall, 3, 0)
+  var left_alone = copy kiln, pulled = copy kiln
+  pulled.pull(brick)
+
+  // The difference is too small to show in a whole percent.
+  expect left_alone.pace(jug) == 121 and pulled.pace(jug) == 121
+  pass_minutes(edit left_alone, 30)
+  pass_minutes(edit pulled, 30)
+  expect left_alone.wares[jug].pot.condition == :whole
+  expect pulled.wares[jug].pot.condition == :crazed
+  expect kiln.forecast(brick).shocked.has(jug)
+}
+
 test "a pot is behind just the bricks that cover some part of its place" {
   for ware in Kiln(each(Firing.all)).wares {
     Piece { left, form, shelf, .. } = ware.piece
