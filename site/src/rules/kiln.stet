@@ -177,6 +177,17 @@ pub fn Kiln.forecast(self, brick: Int) -> Forecast {
     }
   }
 
+  // No pull is called safe if it leaves a pot over its limit, with any more air on it than before.
+  // And it raises no alarm for a pot that's past harm, or that the pull does no harm to.
+  claim every i, ware in @wares {
+    exposure = draft_through(then).exposure(ware.piece.area())
+    result.shocked.has(i)
+      == (not ware.is_out
+        and ware.pot.condition != :cracked
+        and is_too_fast(ware.piece.thickness, ware.pot.loss(exposure))
+        and exposure > @draft.exposure(ware.piece.area()))
+  }
+
   var after = copy self
   after.pull(brick)
   var shocked = List<Int>()
