@@ -70,9 +70,9 @@ The proofs are of the calls that return, and none says what's drawn.
 
 **The forecast and the market**
 
-- The forecast names just the bricks that a pull would bring down. Of the uncracked pots inside
-  that are within their limits, it names just those that the pull would take over them. What it
-  says of a pot that's already over its limit is only tested.
+- The forecast names just the bricks that a pull would bring down. Of the uncracked pots inside, it
+  names just those that the pull would take over their limits, or would bring any more air to while
+  they're over them. It names no other pot.
 - A game ends just when the kiln is empty, ten bricks have fallen or the time is up. After that,
   neither time nor a press changes the wall or a pot.
 - Prices, breakage, the bonus for the minutes on the clock and each star are as the rules above say,

@@ -178,7 +178,7 @@ pub fn Kiln.forecast(self, brick: Int) -> Forecast {
   }
 
   // No pull is called safe if it leaves a pot over its limit, with any more air on it than before.
-  // And it raises no alarm for a pot that's past harm, or that the pull does no harm to.
+  // No other pull raises an alarm, and nor does a pot that's out or cracked.
   claim every i, ware in @wares {
     exposure = draft_through(then).exposure(ware.piece.area())
     result.shocked.has(i)
@@ -191,13 +191,18 @@ pub fn Kiln.forecast(self, brick: Int) -> Forecast {
   var after = copy self
   after.pull(brick)
   var shocked = List<Int>()
-  for i, ware in @wares {
-    invariant every j in 0..@wares.size {
-      shocked.has(j) == (j < i and @wares[j].can_be_harmed() and after.pace(j) > max(100, @pace(j)))
-    }
+  for i in 0..@wares.size {
+    invariant every j in 0..@wares.size { shocked.has(j) == (j < i and is_shocked(j, self, after)) }
 
-    if ware.can_be_harmed() and after.pace(i) > max(100, @pace(i)) { shocked.push(i) }
+    if is_shocked(i, self, after) { shocked.push(i) }
   }
 
   Forecast { falling: after.wall.fallen_since(@wall), shocked }
+}
+
+// Paces are rounded, so it's the exposures that tell whether a pull has made things worse.
+fn is_shocked(index: Int, before: Kiln, after: Kiln) -> Bool {
+  before.wares[index].can_be_harmed()
+    and after.pace(index) > 100
+    and after.exposures[index] > before.exposures[index]
 }
