@@ -28,6 +28,9 @@ pub var is_new_best = false
 
 pub live forecast = @game.forecast()
 
+// A game's result is saved as it leaves play, so one that has ended can't be left paused or running.
+tested claim (@game.kiln.ending() is not none) == (@phase is :settling | :over)
+
 // The game's one button.
 pub fn press() {
   sound.wake()
