@@ -36,7 +36,7 @@ pub fn press() {
   sound.wake()
   match @phase {
     :ready | :paused => @phase = :playing
-    :playing => report(@game.press())
+    :playing => follow_up(@game.press())
     :settling | :over => {}
   }
 }
@@ -62,12 +62,15 @@ fn advance(ms: F64) {
   if @phase != :paused { @journal.now_ms += ms }
   match @phase {
     :ready => @game.wander(ms)
-    :playing => {
-      report(@game.advance(ms))
-      if @game.kiln.ending() is some(ending) { finish(ending) }
-    }
+    :playing => follow_up(@game.advance(ms))
     :paused | :settling | :over => {}
   }
+}
+
+// Either a press or a frame can end the game.
+fn follow_up(events: [Event]) {
+  report(events)
+  if @game.kiln.ending() is some(ending) { finish(ending) }
 }
 
 fn report(events: [Event]) {
