@@ -12,10 +12,15 @@ pub fn open_game() -> BrowserTab {
 
 pub fn tally(tab: BrowserTab) -> List<Text> { tab.texts(css(".tally dd")) }
 
+// How many pixels high a course of bricks is drawn.
+pub fn course_pixels(tab: BrowserTab) -> F64 {
+  box = tab.bounding_box(css("#kiln"))
+  min(box.width / 15.8, box.height / 19.0)
+}
+
 // The color at a place on the door, in half bricks from the left and courses from the floor.
 pub fn color_at(tab: BrowserTab, x: F64, y: F64) -> TestColor {
-  box = tab.bounding_box(css("#kiln"))
-  scale = min(box.width / 15.8, box.height / 19.0)
+  (box, scale) = (tab.bounding_box(css("#kiln")), course_pixels(tab))
   tab.color_at(
     css("#kiln"),
     box.width / 2.0 + (x - 6.0) * scale,
