@@ -1,4 +1,4 @@
-import test_tabs
+import test_tabs { BrowserTab, css }
 import ./driving { course_pixels, open_game }
 
 with test_tabs
@@ -8,4 +8,31 @@ test "the kiln can be seen in half of a phone's split screen" {
   tab.resize(390, 380)
   tab.press("space")
   expect course_pixels(tab) >= 10.0
+}
+
+fn is_in_window(tab: BrowserTab, target: Str, width: Int, height: Int) -> Bool {
+  box = tab.bounding_box(target)
+  0.0 <= box.x <= F64(width) - box.width and 0.0 <= box.y <= F64(height) - box.height
+}
+
+// These run from a laptop's window at 400% zoom, and lie on both sides of each of the styles'
+// limits.
+const widths = [320, 390, 480, 568, 600, 601, 800, 1280]
+const heights = [256, 330, 400, 480, 481, 521, 600, 1000]
+
+test "in a window of any shape, the kiln, the clock, the count and the buttons are all in view" {
+  set_time_limit(120s)
+  tab = open_game()
+  tab.click("The great fair")
+  tab.press("space")
+  for width in widths {
+    for height in heights {
+      tab.resize(width, height)
+      hidden = [css("#kiln"), "Pause", "Mute", css(".clock"), css(".tally"), css("#press")].filter(
+        target => not is_in_window(tab, target, width, height)
+      )
+      expect (width, height, hidden) == (width, height, [])
+      expect course_pixels(tab) >= 8.0 and not tab.overflows_horizontally(css("html"))
+    }
+  }
 }
