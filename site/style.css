@@ -24,7 +24,7 @@ body { background: var(--soot) }
 
 .game {
   display: grid;
-  grid-template: minmax(0, 1fr) / minmax(0, 1fr) 23rem;
+  grid-template: minmax(0, 1fr) / minmax(0, 1fr) min(23rem, 58%);
   height: 100dvh;
   color: var(--cream);
 }
@@ -131,7 +131,7 @@ dialog.results { width: min(46rem, 100vw - 1.5rem); max-width: none; background:
 
 /* On a tall screen the panel goes under the picture, and on a small one it's packed tighter. */
 
-@media (max-aspect-ratio: 1) {
+@media (max-aspect-ratio: 1) and (height > 480px) {
   .game { grid-template: min(54dvh, 120vw) minmax(0, 1fr) / minmax(0, 1fr) }
 }
 
@@ -145,10 +145,19 @@ dialog.results { width: min(46rem, 100vw - 1.5rem); max-width: none; background:
   dialog.results { padding-block: 0.75rem }
 }
 
-/* A phone has room for the pots only as a row of small gauges. */
+/* Half of a split screen, or a page that's zoomed right in, has a very narrow panel. */
 
-@media (max-width: 600px) and (max-aspect-ratio: 1) {
-  .wares { grid-auto-flow: column; grid-auto-columns: minmax(0, 5.5rem); justify-content: center; gap: 0.2rem }
+@media (max-width: 480px) and (max-height: 480px) {
+  .panel { padding-inline: 0.5rem }
+  .panel h1, #press { font-size: 0.95rem }
+  .clock span { font-size: 0.78rem }
+  .tally > div { display: block }
+}
+
+/* A phone has room for the pots only as rows of small gauges. */
+
+@media (max-width: 600px) {
+  .wares { grid-template-columns: repeat(auto-fit, minmax(2.3rem, 1fr)); gap: 0.2rem }
   .wares li { grid-template: auto 0.7rem auto / minmax(0, 1fr); align-content: start; gap: 0.1rem; padding: 0.4rem 0.2rem }
   .wares .portrait { max-width: 2.75rem; justify-self: center }
   .wares :is(.name, .state) { position: absolute; width: 1px; height: 1px; overflow: hidden; clip-path: inset(50%) }
