@@ -3,6 +3,7 @@ import ../rules/firings { Shelf }
 import ../rules/game { Game }
 import ../seeds { Seeds }
 import ../twin { KnownSeed, Twin, is_color, is_resting }
+import ./wares { foot_of }
 
 with test_tabs, Seeds = KnownSeed {}
 
@@ -97,6 +98,17 @@ test "a brick's outline is red if others would fall, yellow if a pot would suffe
   }
 
   expect seen.size == 3
+}
+
+test "a pot's tag doesn't hide the outline of the brick that it hangs over" {
+  set_time_limit(120s)
+  var twin = Twin(:great_fair)
+  twin.pass_until(game => is_resting(game) and is_behind_a_tag(game.hand.position(), game))
+  expect is_color(twin.color_near(twin.game.hand.position(), dy: 0.5), outline_due(twin.game).hex)
+}
+
+fn is_behind_a_tag(place: Point, game: Game) -> Bool {
+  game.kiln.wares.any(ware => foot_of(ware).distance_to(Point { ..place, y: place.y + 0.5 }) <= 0.5)
 }
 
 // A gap is darker than any brick, or bluer if air comes in by it, wherever no wisp is passing.
