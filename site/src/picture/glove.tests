@@ -1,5 +1,4 @@
 import test_tabs { TestColor }
-import ../rules/firings { Shelf }
 import ../rules/game { Game }
 import ../seeds { Seeds }
 import ../twin { KnownSeed, Twin, is_color, is_resting }
@@ -9,9 +8,10 @@ with test_tabs, Seeds = KnownSeed {}
 
 fn is_leather(color: TestColor) -> Bool { is_color(color, 0xe9b44c) }
 
-// The pots' tags hang from the shelves, in front of the glove.
-fn may_be_hidden(place: Point) -> Bool {
-  Shelf.all.any(shelf => (place.y - F64(shelf.course) + 0.12).abs() < 0.4)
+// The glove and its cuff hang down from the fingertips.
+fn may_be_under_glove(spot: Point, game: Game) -> Bool {
+  place = game.hand.position()
+  place.distance_to(spot) < 2.5 and spot.y < place.y + 0.3
 }
 
 test "the glove's fingertips are on the place that a press would act on, even on the move" {
@@ -20,7 +20,6 @@ test "the glove's fingertips are on the place that a press would act on, even on
   for _ in 0..40 {
     twin.pass_frames(2)
     place = twin.game.hand.position()
-    if may_be_hidden(place) { continue }
 
     // The two middle fingers end on either side of it.
     expect is_leather(twin.color_near(place, dx: -0.14))
@@ -40,10 +39,7 @@ test "a dot marks each of the next two places where the hand will stop" {
   for _ in 0..30 {
     twin.pass_frames(2)
     for i, stop in twin.game.hand.route[..2] {
-      // The glove and its cuff hang down from the fingertips.
-      place = twin.game.hand.position()
-      is_under_glove = place.distance_to(stop) < 2.5 and stop.y < place.y + 0.3
-      if is_under_glove or may_be_hidden(stop) { continue }
+      if may_be_under_glove(stop, twin.game) { continue }
       expect is_chalk(twin.color_near(stop))
       dots_seen[i] += 1
     }
@@ -58,7 +54,7 @@ table Outline | hex: Int {
   red         | 0xff4d5e
 }
 
-// The commonest outline color around a brick's edge. The glove and a pot's tag may hide most of it.
+// The commonest outline color around a brick's edge. The glove may hide much of it.
 fn outline_of(twin: Twin, brick: Int) -> Outline? {
   place = area_of(twin.game.kiln.wall.bricks[brick].slot)
   x = place.width / 2.0
@@ -69,6 +65,17 @@ fn outline_of(twin: Twin, brick: Int) -> Outline? {
   colors = edge.map(((dx, dy)) => twin.color_near(place.middle(), dx: dx, dy: dy))
   found = colors.filter_map(color => Outline.all.first_where(it => is_color(color, it.hex)))
   found.max_by(outline => found.count(it => it == outline))
+}
+
+// Whether the brick's top edge has this outline all the way along, but for the glove and its dots.
+fn is_top_clear(twin: Twin, brick: Int, outline: Outline) -> Bool {
+  place = area_of(twin.game.kiln.wall.bricks[brick].slot)
+  spots =
+    [0.2, 0.5, 0.8].map(share => Point { x: place.left + share * place.width, y: place.top() })
+  spots.all(spot => {
+    color = twin.color_near(spot)
+    is_color(color, outline.hex) or is_chalk(color) or may_be_under_glove(spot, twin.game)
+  })
 }
 
 // Tries the pull on a copy of the game, and sees what comes of it.
@@ -93,7 +100,7 @@ test "a brick's outline is red if others would fall, yellow if a pot would suffe
     twin.pass_frames(4)
     :brick(brick) = twin.game.target() else continue
     due = outline_due(twin.game)
-    expect outline_of(twin, brick) == some(due)
+    expect outline_of(twin, brick) == some(due) and is_top_clear(twin, brick, due)
     seen.add(due)
   }
 
