@@ -10,7 +10,9 @@ import ./foreground { draw_captions, draw_foreground }
 import ./glove { draw_aim, draw_glove, draw_route }
 import ./masonry { draw_body, draw_chamber, draw_wall, trace_door }
 import ./paint { ease, fill_halo, glow, glow_color, stroke }
-import ./wares { draw_chalk_marks, draw_hidden_pots, draw_pot_marks, draw_shelved_pots }
+import ./wares {
+  draw_chalk_marks, draw_hidden_pots, draw_pot_marks, draw_shelved_pots, draw_warnings,
+}
 import ./yard { draw_yard }
 
 // The sky begins to lighten this many minutes before market time.
@@ -41,8 +43,9 @@ pub fn draw_scene(pen: CanvasRenderingContext2D, game: Game, forecast: Forecast,
   dawn = dawn_at(game.kiln.minutes_left())
   draw_doorway(pen, game.kiln, dawn, journal.now_ms)
   draw_foreground(pen, game.kiln, journal, dawn)
+  draw_pot_marks(pen, game.kiln, forecast)
   if game.kiln.ending() is none { draw_hand(pen, game, forecast, journal) }
-  draw_pot_marks(pen, game.kiln, forecast, journal.now_ms)
+  draw_warnings(pen, game.kiln, journal.now_ms)
   draw_captions(pen, game.kiln, journal)
 }
 

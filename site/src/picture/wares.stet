@@ -64,14 +64,14 @@ fn draw_silhouette(pen: CanvasRenderingContext2D, ware: Ware) {
   pen.restore()
 }
 
-// Outlines and tags, which go over the wall so that no brick can hide a warning.
-pub fn draw_pot_marks(pen: CanvasRenderingContext2D, kiln: Kiln, forecast: Forecast, ms: F64) {
+// Outlines and tags, which go over the wall but under the hand.
+pub fn draw_pot_marks(pen: CanvasRenderingContext2D, kiln: Kiln, forecast: Forecast) {
   for i, ware in kiln.wares {
     if ware.is_out { continue }
     tag_place = Point { x: foot_of(ware).x, y: foot_of(ware).y - 0.12 }
     if ware.pot.is_warning() {
-      draw_warning(pen, ware, ms)
-      draw_tag(pen, tag_place, "strained!", warning_color)
+      // This one hangs lower, to clear the warning that's drawn over it.
+      draw_tag(pen, Point { ..tag_place, y: tag_place.y - 0.22 }, "strained!", warning_color)
     } else if forecast.shocked.has(i) {
       draw_outline(pen, ware, caution_color, 0.1)
       draw_tag(pen, tag_place, "at risk", caution_color)
@@ -92,6 +92,13 @@ fn draw_outline(pen: CanvasRenderingContext2D, ware: Ware, color: Color, width: 
   stroke(pen, color.css(alpha: 0.3), width * 3.0)
   stroke(pen, color.css(), width)
   pen.restore()
+}
+
+// These go over the hand too, so that neither it nor a brick can hide a warning.
+pub fn draw_warnings(pen: CanvasRenderingContext2D, kiln: Kiln, ms: F64) {
+  for ware in kiln.wares {
+    if not ware.is_out and ware.pot.is_warning() { draw_warning(pen, ware, ms) }
+  }
 }
 
 // The pot throbs, and a bar fills with its strain. It crazes at the notch, and cracks at the end.
