@@ -1,3 +1,5 @@
+import ./rules/firings { Firing }
+import ./rules/game { Game }
 import ./rules/helpers { brick_at, lower_to, pass_minutes, pull_all }
 
 expect clock_time(165) == "5:15"
@@ -39,3 +41,26 @@ test "the button warns of what a pull would do" {
 expect announcement(Kiln(:first_light), :harmed(1, :crazed)) == "Cobalt jug has crazed."
 expect announcement(Kiln(:first_light), :lifted(0)) == "Celadon bowl came out whole."
 expect announcement(Kiln(:first_light), :missed) is none
+
+// All that a screen reader is given to say, in a game whose player lets each warning pass and then
+// carries on pulling.
+fn news_of(firing: Firing, seed: Int) -> List<Text> {
+  var game = Game(firing, seed), news = List<Text>()
+  while game.kiln.ending() is none {
+    var events = game.advance(1000.0)
+    is_calm = not game.kiln.wares.any(ware => not ware.is_out and ware.pot.is_warning())
+    if is_calm and game.forecast().falling.is_empty() { events.append(game.press()) }
+    news.append(events.filter_map(event => announcement(game.kiln, event)))
+  }
+
+  news
+}
+
+test "a pot's second warning is news, even if nothing else has happened since its first" {
+  warning = "Honey teapot is cooling too fast."
+  news = news_of(:first_light, 8)
+  expect news.count(it => it == warning) == 2 and news[0] == warning
+
+  // A screen reader speaks only when the words change.
+  expect news[1] != warning
+}
