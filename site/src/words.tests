@@ -64,3 +64,8 @@ test "a pot's second warning is news, even if nothing else has happened since it
   // A screen reader speaks only when the words change.
   expect news[1] != warning
 }
+
+test "no piece of news is in the same words as the one before" (firing: Firing, seed: u32) {
+  news = news_of(firing, seed)
+  for i in 1..news.size { expect news[i] != news[i - 1] }
+}
