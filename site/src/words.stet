@@ -43,6 +43,7 @@ pub fn press_label(kiln: Kiln, target: Target, forecast: Forecast) -> Text {
 pub fn announcement(kiln: Kiln, event: Event) -> Text? {
   (index, news) = match event {
     :warned(ware) => (ware, "is cooling too fast")
+    :eased(ware) => (ware, "is no longer strained")
     :harmed(ware, condition) => (ware, "has {condition.name}")
     :cooled(ware) => (ware, "is cool enough to hold")
     :lifted(ware) => (ware, "came out {kiln.wares[ware].pot.condition.name}")

@@ -59,10 +59,9 @@ fn news_of(firing: Firing, seed: Int) -> List<Text> {
 test "a pot's second warning is news, even if nothing else has happened since its first" {
   warning = "Honey teapot is cooling too fast."
   news = news_of(:first_light, 8)
-  expect news.count(it => it == warning) == 2 and news[0] == warning
 
   // A screen reader speaks only when the words change.
-  expect news[1] != warning
+  expect news[..3] == [warning, "Honey teapot is no longer strained.", warning]
 }
 
 test "no piece of news is in the same words as the one before" (firing: Firing, seed: u32) {

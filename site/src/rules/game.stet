@@ -21,6 +21,7 @@ pub type Event =
   | hemmed_in(ware: Int)
   | missed
   | warned(ware: Int)
+  | eased(ware: Int)
   | harmed(ware: Int, condition: Condition)
   | cooled(ware: Int)
 
@@ -199,6 +200,7 @@ fn tick(edit kiln: Kiln) -> List<Event> {
   for i, was in before {
     now = kiln.wares[i].pot
     if now.is_warning() and not was.is_warning() { events.push(:warned(i)) }
+    if was.is_warning() and now.strain == 0 { events.push(:eased(i)) }
     if now.condition != was.condition { events.push(:harmed(i, now.condition)) }
     if now.is_cool() and not was.is_cool() { events.push(:cooled(i)) }
   }
