@@ -87,8 +87,9 @@ The proofs are of the calls that return, and none says what's drawn.
 - That each firing can be won. A scripted player who heeds the outlines has to unload it flawlessly
   in at least seven games of ten, and one who pulls every brick in none.
 - The page. Tests play whole games, and read back the panel, the results and the saved records. They
-  pause it by a key, by leaving the window and by hiding the tab. A test's tab always loses the
-  focus as it's hidden, so none shows that hiding alone would pause the game.
+  pause it by a key, by leaving the window and by hiding the tab. After every event, they check that
+  a game which has ended isn't left in play. They look for the kiln and the controls in windows from
+  320 by 256 up.
 - The picture. Tests play a game by the rules alone beside the page's, and compare the canvas's
   pixels with it: the glove and its dots, the three colors of outline, the bricks that would fall,
   the length of each strain bar, and crazing and cracks. They also look for a gap, a stacked brick,

@@ -86,6 +86,16 @@ test "leaving the tab pauses the game" {
   expect tab.is_visible("Carry on") and clock(tab)[0] == "6:00"
 }
 
+test "a change in the page's visibility pauses the game, even with no loss of focus" {
+  tab = open_game()
+  tab.press("space")
+  expect not tab.is_visible("Paused")
+
+  // `hide` would blur the window too. This bubbles up to it, as the document's own event does.
+  tab.fire_event(css("#kiln"), "visibilitychange")
+  expect tab.is_visible("Paused")
+}
+
 test "leaving the window pauses the game, though the page is still in view" {
   tab = open_game()
   tab.press("space")
@@ -150,16 +160,18 @@ test "muting is remembered, and doesn't start the game" {
   expect tab.attribute("Mute", "aria-pressed") == "false"
 }
 
-test "a held space bar pulls only one brick" {
+test "a held key pulls only one brick" {
+  (key, is_on_button) = each(("space", false), ("space", true), ("enter", true))
   tab = open_game()
   tab.press("space")
-  tab.key_down("space")
+  if is_on_button { tab.focus(css("#press")) }
+  tab.key_down(key)
   for _ in 0..10 {
     wait(300ms)
-    tab.key_repeat("space")
+    tab.key_repeat(key)
   }
 
-  tab.key_up("space")
+  tab.key_up(key)
   expect tally(tab)[1] == "1"
 }
 
