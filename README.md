@@ -58,15 +58,16 @@ The proofs are of the calls that return, and none says what's drawn.
   pot, are only tested.
 - Until a pot has cracked, its strain builds just when it loses more than 120° a minute divided by
   its own thickness, and otherwise drains away. At the same heat and in the same draft, a thin pot
-  is never over its limit while a thicker one is within its own.
+  is never over its limit while a thicker one is within its own. More air never cools a pot more
+  slowly.
 - A pot is harmed only while it cools too fast, and only after thirty ticks of unbroken warning,
   which are three seconds. It crazes just when its strain passes halfway, cracks just when that
   reaches the end, and never mends. That the warning is drawn is only tested.
 - No stall can skip that warning. The page never moves the game on by more than a tenth of a second
   at once, which is at most two ticks. This rests on Stet's experimental model of a page.
-- A press harms no pot. It lifts the one that was found beneath the hand, just if that's uncovered
-  and down to 200°. Finding that pot, and which bricks cover it, are only tested. A pot that's out
-  of the kiln comes to no more harm.
+- A press harms no pot. It lifts the one beneath the hand, just if that's uncovered and down to
+  200°. Which bricks cover a pot is only tested, though for every pot and brick. Time never lifts
+  or warms a pot, and one that's out of the kiln comes to no more harm.
 
 **The forecast and the market**
 

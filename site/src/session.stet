@@ -28,7 +28,7 @@ pub var is_new_best = false
 
 pub live forecast = @game.forecast()
 
-// A game's result is saved as it leaves play, so one that has ended can't be left paused or running.
+// A result is saved as its game leaves play, so one that has ended is never paused or running.
 tested claim (@game.kiln.ending() is not none) == (@phase is :settling | :over)
 
 // The game's one button.

@@ -1,8 +1,8 @@
 // The game itself: a hand that wanders over a kiln, and one button.
-import ./firings { Firing }
+import ./firings { Firing, Piece }
 import ./geometry { Point, area_of }
 import ./hand { Hand, Lure }
-import ./kiln { Forecast, Kiln, Ware }
+import ./kiln { Forecast, Kiln, Ware, has_only_aged }
 import ./pot { Condition, ticks_per_minute }
 import ./wall { Slot }
 
@@ -63,6 +63,11 @@ spec fn is_beneath(slot: Slot, place: Point) -> Bool {
     and F64(slot.course) <= place.y < F64(slot.course) + 1.0
 }
 
+spec fn is_over(piece: Piece, place: Point) -> Bool {
+  F64(piece.left) <= place.x < F64(piece.left) + F64(piece.form.width)
+    and F64(piece.shelf.course) <= place.y < F64(piece.shelf.course) + F64(piece.form.height)
+}
+
 pub fn Game.target(self) -> Target {
   spec bricks = @kiln.wall.bricks
   claim if result is :brick(i) {
@@ -71,6 +76,16 @@ pub fn Game.target(self) -> Target {
     every brick in bricks {
       brick.fate != :standing or not is_beneath(brick.slot, @hand.position())
     }
+  }
+
+  // Through a gap it finds a pot just if there's one inside at that place.
+  spec wares = @kiln.wares
+  claim if result is :pot(i) {
+    0 <= i < wares.size and not wares[i].is_out and is_over(wares[i].piece, @hand.position())
+  }
+
+  claim if result == :nothing {
+    every ware in wares { ware.is_out or not is_over(ware.piece, @hand.position()) }
   }
 
   place = @hand.position()
@@ -122,6 +137,8 @@ pub fn Game.press(edit self) -> List<Event> {
     @kiln.wares[i] == Ware { ..ware, is_out: ware.is_out or is_lifted }
   }
 
+  claim @kiln.firing == was.kiln.firing
+
   if @kiln.ending() is not none { return [] }
   match @target() {
     :brick(index) => {
@@ -164,6 +181,9 @@ pub fn Game.advance(edit self, ms: F64) -> List<Event> {
     }
   }
 
+  claim @kiln.firing == old @kiln.firing
+  claim every i, was in old @kiln.wares { has_only_aged(was, @kiln.wares[i]) }
+
   if @kiln.ending() is not none { return [] }
   @wander(ms)
   @unspent_ms += ms
@@ -185,6 +205,8 @@ pub fn Game.advance(edit self, ms: F64) -> List<Event> {
         and (pot.condition == was.pot.condition
           or (was.pot.condition != :cracked and was.pot.warned_ticks + ticks > 30))
     }
+
+    invariant every i, was in old @kiln.wares { has_only_aged(was, @kiln.wares[i]) }
 
     @unspent_ms -= tick_ms
     events.append(tick(edit @kiln))

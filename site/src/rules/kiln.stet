@@ -70,7 +70,12 @@ pub fn Kiln.ending(self) -> Ending? {
   none
 }
 
-pub fn Kiln.minutes_left(self) -> Int { @ticks_left.ceil_div(ticks_per_minute) }
+// A minute that has begun still counts, as it does on the clock.
+pub fn Kiln.minutes_left(self) -> Int {
+  claim 10 * (result - 1) < @ticks_left <= 10 * result
+
+  @ticks_left.ceil_div(ticks_per_minute)
+}
 
 // The heat that this pot will lose in the next tick.
 pub fn Kiln.loss(self, index: Int) -> Int {
@@ -128,6 +133,15 @@ pub fn Kiln.lift(edit self, index: Int) {
   @wares[index].is_out = true
 }
 
+// Time lifts no pot, mends none and warms none, and leaves one that's out just as it is.
+pub spec fn has_only_aged(was: Ware, now: Ware) -> Bool {
+  now.piece == was.piece
+    and now.is_out == was.is_out
+    and now.pot.heat <= was.pot.heat
+    and Int(now.pot.condition) >= Int(was.pot.condition)
+    and (now.pot == was.pot or not was.is_out)
+}
+
 pub fn Kiln.tick(edit self) {
   // Time alone never brings a brick down.
   claim @wall == old @wall and @wares.size == old @wares.size
@@ -146,6 +160,8 @@ pub fn Kiln.tick(edit self) {
       not was.is_out and was.pot.is_warning() and was.pot.warned_ticks >= 30
     }
   }
+
+  claim every i, was in old @wares { has_only_aged(was, @wares[i]) }
 
   // A tick counts as no more than one tick of warning.
   claim every i, was in old @wares { @wares[i].pot.warned_ticks <= was.pot.warned_ticks + 1 }

@@ -70,6 +70,14 @@ pub fn Pot.loss(self, exposure: Exposure) -> Int {
   (@heat - air_heat) * exposure / ((@thickness + 12) * 10_000)
 }
 
+// More air never cools a pot more slowly, and a hot one cools even behind a sealed door.
+pub proof fn air_cools(pot: Pot, less: Exposure, more: Exposure) {
+  require less <= more
+
+  claim pot.loss(less) <= pot.loss(more)
+  claim if less >= 90 and pot.degrees() > 200 { pot.loss(less) > 0 }
+}
+
 // A pot can bear to lose 120° a minute, divided by its thickness in millimeters. The figures are
 // written out, so that the claims don't take their limit from the code that they judge.
 pub spec fn is_too_fast(thickness: Int, loss: Int) -> Bool { loss * 10 * thickness > 120 * 1000 }

@@ -40,6 +40,7 @@ pub fn sell(kiln: Kiln) -> Sale {
   claim result.stars.has(:emptied) == is_empty
   claim result.stars.has(:unharmed) == (is_empty and is_unharmed)
   claim result.stars.has(:tidy) == (is_empty and fell == 0)
+  claim result.stars.size == Star.all.count(star => result.stars.has(star))
 
   is_emptied = kiln.wares.all(ware => ware.is_out)
   fallen = kiln.wall.tally().fallen
