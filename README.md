@@ -17,6 +17,16 @@ It's written in Stet, whose pages are experimental. It has been tried only in Ch
     stet prove
     stet release        # writes the site to site/dist
 
+## Open questions
+
+- Should every game be winnable? The hand wanders at random, and doesn't always reach the right
+  bricks in time. Over 500 games of each firing, the careful scripted player is flawless in from 93%
+  (Overslept) to 100% (First light). The alternative is a hand that hurries to those bricks late on.
+- Should Start over ask first? During a pause it takes the Pause button's place, and one click
+  discards the game. A double click is ignored, but a second click after half a second isn't.
+- Should Space work a focused Pause or Mute button? It always pulls a brick, so that clicking Mute
+  doesn't take the key from the game. Enter works those buttons, and so do P and M.
+
 ## The rules
 
 The brief, SPEC.md, is loose, so the numbers here are this game's own choices.
@@ -24,9 +34,9 @@ The brief, SPEC.md, is loose, so the numbers here are this game's own choices.
 - A second is a minute on the clock. The game pauses when you leave its window.
 - A brick is supported by the floor, or by any one standing brick that it overlaps in the course
   below. Ten fallen bricks are a collapse, which ends the game. A falling brick never hits a pot.
-- Air comes in at the gaps below the average height of all the gaps, and leaves by those above it.
-  The further it climbs, the stronger it is. A pot also cools a little through a sealed door, and
-  more through a gap in front of it.
+- Air leaves by the gaps above the average height of all the gaps, and comes in at the rest. The
+  further it climbs, the stronger it is. A pot also cools a little through a sealed door, and more
+  through a gap in front of it.
 - A pot can bear to lose 120° a minute, divided by its thickness in millimeters. Any faster, and it
   throbs red while a bar fills with its strain. It crazes halfway along the bar, and cracks at the
   end. The strain drains away once the cooling slows.
@@ -63,8 +73,9 @@ The proofs are of the calls that return, and none says what's drawn.
 - A pot is harmed only while it cools too fast, and only after thirty ticks of unbroken warning,
   which are three seconds. It crazes just when its strain passes halfway, cracks just when that
   reaches the end, and never mends. That the warning is drawn is only tested.
-- No stall can skip that warning. The page never moves the game on by more than a tenth of a second
-  at once, which is at most two ticks. This rests on Stet's experimental model of a page.
+- The page moves the game on in steps of at most a tenth of a second, which is at most two ticks.
+  This rests on Stet's experimental model of a page. That it takes only one step in a frame, so that
+  a stall can't skip a warning, is only tested.
 - A press harms no pot. It lifts the one beneath the hand, just if that's uncovered and down to
   200°. Which bricks cover a pot is only tested, though for every pot and brick. Time never lifts
   or warms a pot, and one that's out of the kiln comes to no more harm.
@@ -91,6 +102,8 @@ The proofs are of the calls that return, and none says what's drawn.
   pause it by a key, by leaving the window and by hiding the tab. After every event, they check that
   a game which has ended isn't left in play. They look for the kiln and the controls in windows from
   320 by 256 up.
+- What a screen reader is given to say. In generated games, each piece of news differs from the one
+  before, so that none goes unspoken. No real screen reader has been tried.
 - The picture. Tests play a game by the rules alone beside the page's, and compare the canvas's
   pixels with it: the glove and its dots, the three colors of outline, the bricks that would fall,
   the length of each strain bar, and crazing and cracks. They also look for a gap, a stacked brick,

@@ -12,7 +12,7 @@ import ./words { press_label }
 
 with Seeds = RandomSeeds {}
 
-// However long the browser stalls, the game moves on by no more than a tenth of a second at once.
+// However long the browser stalls, no one step of the game is more than a tenth of a second.
 claim before Game.advance(_, ms) { is_brief(ms) }
 
 type Shortcut = press | pause | mute

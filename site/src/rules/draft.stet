@@ -1,8 +1,8 @@
 // The air that moves through the gaps in the wall.
 //
-// Hot air rises. So the gaps below the average height of all the gaps draw cold air in, and those
-// above it let heat out. A stream runs from each inlet to each outlet, and is stronger the further
-// it climbs.
+// Hot air rises. So the gaps above the average height of all the gaps let heat out, and the rest
+// draw cold air in. A stream runs from each inlet to each outlet, and is stronger the further it
+// climbs.
 import ./geometry { Area, Point, area_of }
 import ./pot { Exposure, most_exposure }
 import ./wall { Wall }
