@@ -1,4 +1,5 @@
 import icons { Icon }
+import widgets/dialog
 import widgets/shortcuts
 import ./briefing { Briefing }
 import ./gauges { BrickCount, MarketClock, WareList }
@@ -15,9 +16,14 @@ with Seeds = RandomSeeds {}
 // However long the browser stalls, no one step of the game is more than a tenth of a second.
 claim before Game.advance(_, ms) { is_brief(ms) }
 
+// A game in progress is given up only when the player has been asked, and has said so. Choosing a
+// firing is the only other way to a new game, and that leaves one in progress alone.
+claim before session.give_up() { dialog.confirm returned true }
+claim never uses session.set_up except [session.choose, session.give_up]
+
 type Shortcut = press | pause | mute
 
-const commands: List<shortcuts.Command<Shortcut>> = [
+live commands: List<shortcuts.Command<Shortcut>> = [
   shortcuts.Command { id: :press, label: "Pull", keys: "space" },
   shortcuts.Command { id: :pause, label: "Pause", keys: "p" },
   shortcuts.Command { id: :mute, label: "Mute", keys: "m" },
@@ -36,7 +42,7 @@ view Page() {
 
   <main
     class="game dark"
-    on.keydown={if @listener.press(event, commands) is some(id) and not event.repeat { run(id) }}
+    on.keydown={if @listener.press(event, @commands) is some(id) and not event.repeat { run(id) }}
   >
     <Stage/>
     <aside class="panel">
@@ -44,7 +50,7 @@ view Page() {
       if session.phase == :ready {
         <div class="details">
           <Briefing/>
-          <shortcuts.Sheet commands={commands} class="keys"/>
+          <shortcuts.Sheet commands={@commands} class="keys"/>
         </div>
       } else {
         <MarketClock kiln={session.game.kiln}/>
@@ -68,7 +74,7 @@ view Heading() {
         <Icon name={icons.pause}/>
       </button>
     } else if session.phase == :paused {
-      <button class="ghost icon" aria-label="Start over" on.click={session.start_over()}>
+      <button class="ghost icon" aria-label="Start over" on.click={session.give_up()}>
         <Icon name={icons.rotate_ccw}/>
       </button>
     }

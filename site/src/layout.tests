@@ -36,3 +36,23 @@ test "in a window of any shape, the kiln, the clock, the count and the buttons a
     }
   }
 }
+
+test "in a window of any shape, a pause moves no button, and Start over has a place of its own" {
+  set_time_limit(120s)
+  tab = open_game()
+  tab.press("space")
+  buttons: List<Text> = [css("[aria-label=Mute]"), css("#press"), css("[aria-label=Pause]")]
+  for width in widths {
+    for height in heights {
+      tab.resize(width, height)
+      places = buttons.map(button => tab.bounding_box(button))
+      tab.press("p")
+      start_over = tab.bounding_box("Start over")
+      expect (width, height, places.count(place => place.overlaps(start_over)))
+        == (width, height, 0)
+      expect (width, height, buttons.map(button => tab.bounding_box(button)))
+        == (width, height, places)
+      tab.press("p")
+    }
+  }
+}

@@ -24,7 +24,7 @@ fn headline(ending: Ending, sale: Sale) -> Str {
 pub view Results(kiln: Kiln, ending: Ending) {
   live sale = sell(kiln)
 
-  <dialog.AlertDialog class="results" aria-labelledby="headline" on.close={session.start_over()}>
+  <dialog.AlertDialog class="results" aria-labelledby="headline" on.close={session.try_again()}>
     // The focus starts here, so that one last press of the space bar can't choose a button.
     <h2 id="headline" tabindex="-1" autofocus>{headline(ending, @sale)}</h2>
     <ul class="stars">
@@ -40,7 +40,7 @@ pub view Results(kiln: Kiln, ending: Ending) {
     <Stall kiln={kiln}/>
     <Takings kiln={kiln} sale={@sale}/>
     <footer>
-      <button on.click={session.start_over()}>"Try again"</button>
+      <button on.click={session.try_again()}>"Try again"</button>
       if kiln.firing.next() is some(next) {
         <button class.primary={ending == :emptied} on.click={session.choose(next)}>
           "Next firing"

@@ -49,9 +49,17 @@ pub fn toggle_pause() {
   if @phase == :paused { @phase = :playing } else { pause() }
 }
 
-pub fn start_over() { choose(@game.kiln.firing) }
+pub fn give_up() { set_up(@game.kiln.firing) }
+
+pub fn try_again() { choose(@game.kiln.firing) }
 
 pub fn choose(firing: Firing) {
+  claim if old @phase is not :ready | :over { identical(@game, old @game) and @phase == old @phase }
+
+  set_up(firing)
+}
+
+fn set_up(firing: Firing) {
   @game = Game(firing, Seeds.draw())
   @journal = Journal {}
   @latest_news = ""
