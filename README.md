@@ -22,8 +22,6 @@ It's written in Stet, whose pages are experimental. It has been tried only in Ch
 - Should every game be winnable? The hand wanders at random, and doesn't always reach the right
   bricks in time. Over 500 games of each firing, the careful scripted player is flawless in from 93%
   (Overslept) to 100% (First light). The alternative is a hand that hurries to those bricks late on.
-- Should Start over ask first? During a pause it takes the Pause button's place, and one click
-  discards the game. A double click is ignored, but a second click after half a second isn't.
 - Should Space work a focused Pause or Mute button? It always pulls a brick, so that clicking Mute
   doesn't take the key from the game. Enter works those buttons, and so do P and M.
 
@@ -32,6 +30,10 @@ It's written in Stet, whose pages are experimental. It has been tried only in Ch
 The brief, SPEC.md, is loose, so the numbers here are this game's own choices.
 
 - A second is a minute on the clock. The game pauses when you leave its window.
+- The pause button stays where it is during a pause, and carries on when it's pressed again. Start
+  over appears beside it, and asks first: a game in progress is given up only when the player has
+  been asked and has said so, and it saves no record. While the question is up, nothing pulls a
+  brick or restarts the clock. "Keep going", or Escape, goes back to the pause.
 - A brick is supported by the floor, or by any one standing brick that it overlaps in the course
   below. Ten fallen bricks are a collapse, which ends the game. A falling brick never hits a pot.
 - Air leaves by the gaps above the average height of all the gaps, and comes in at the rest. The

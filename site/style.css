@@ -61,7 +61,19 @@ body { background: var(--soot) }
 }
 
 .panel > header { display: flex; align-items: center; min-height: 2.25rem }
-.panel h1 { flex: 1; margin: 0; font-size: 1.5rem; color: var(--ember) }
+.panel > header > button { flex: none }
+
+/* The title can't grow taller, so nothing moves when Start over appears beside it. */
+.panel h1 {
+  flex: 1;
+  margin: 0;
+  overflow: hidden;
+  font-size: 1.5rem;
+  color: var(--ember);
+  white-space: nowrap;
+  text-overflow: ellipsis;
+}
+
 .panel p { margin: 0 }
 .details { position: relative; flex: 1; min-height: 0; overflow-y: auto }
 
@@ -80,7 +92,8 @@ body { background: var(--soot) }
   user-select: none;
 }
 
-dialog.results { width: min(46rem, 100vw - 1.5rem); max-width: none; background: var(--soot); color: var(--cream) }
+dialog.results, dialog.confirm { background: var(--soot); color: var(--cream) }
+dialog.results { width: min(46rem, 100vw - 1.5rem); max-width: none }
 
 /* The gauges */
 
@@ -133,6 +146,9 @@ dialog.results { width: min(46rem, 100vw - 1.5rem); max-width: none; background:
 
 @media (max-aspect-ratio: 1) and (height > 480px) {
   .game { grid-template: min(54dvh, 120vw) minmax(0, 1fr) / minmax(0, 1fr) }
+
+  /* In the middle, Give up would come where Start over was, and take a stray second click. */
+  dialog.confirm { margin-top: min(15dvh, 30vw) }
 }
 
 @media (max-width: 600px), (max-height: 520px) {
@@ -150,6 +166,7 @@ dialog.results { width: min(46rem, 100vw - 1.5rem); max-width: none; background:
 @media (max-width: 480px) and (max-height: 480px) {
   .panel { padding-inline: 0.5rem }
   .panel h1, #press { font-size: 0.95rem }
+  .panel h1 { max-height: 2.2rem; line-height: 1.1rem; white-space: normal }
   .clock span { font-size: 0.78rem }
   .tally > div { display: block }
 }

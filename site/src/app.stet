@@ -63,19 +63,26 @@ view Page() {
     if session.phase == :over and session.game.kiln.ending() is some(ending) {
       <Results kiln={session.game.kiln} ending={ending}/>
     }
+    <dialog.ConfirmDialog/>
   </main>
 }
 
 view Heading() {
   <header>
     <h1>"Unbricking the Kiln"</h1>
-    if session.phase == :playing {
-      <button class="ghost icon" aria-label="Pause" on.click={session.pause()}>
-        <Icon name={icons.pause}/>
-      </button>
-    } else if session.phase == :paused {
-      <button class="ghost icon" aria-label="Start over" on.click={session.give_up()}>
+    if session.is_paused {
+      <button class="ghost icon" aria-label="Start over" on.click={session.ask_to_start_over()}>
         <Icon name={icons.rotate_ccw}/>
+      </button>
+    }
+    if session.phase == :playing or session.is_paused {
+      <button
+        class="ghost icon"
+        aria-label="Pause"
+        aria-pressed={session.is_paused}
+        on.click={session.toggle_pause()}
+      >
+        <Icon name={if session.is_paused { icons.play } else { icons.pause }}/>
       </button>
     }
     <button
@@ -101,7 +108,7 @@ view PressButton() {
     match session.phase {
       :ready => "Start unbricking"
       :playing => "{press_label(session.game.kiln, session.game.target(), session.forecast)}"
-      :paused => "Carry on"
+      :paused | :asking => "Carry on"
       :settling | :over => "That's the unloading done"
     }
   </button>

@@ -131,6 +131,7 @@ test "starting over rebuilds the wall and winds back the clock" {
   wait(2s)
   tab.click("Pause")
   tab.click("Start over")
+  tab.click("Give up")
   tab.click("Start unbricking")
   expect tally(tab) == ["67", "0", "0 of 10"] and clock(tab)[0] == "6:00"
 }

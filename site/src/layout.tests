@@ -1,4 +1,4 @@
-import test_tabs { BrowserTab, css }
+import test_tabs { BrowserTab, css, wait }
 import ./driving { course_pixels, open_game }
 
 with test_tabs
@@ -53,6 +53,23 @@ test "in a window of any shape, a pause moves no button, and Start over has a pl
       expect (width, height, buttons.map(button => tab.bounding_box(button)))
         == (width, height, places)
       tab.press("p")
+    }
+  }
+}
+
+test "in a window of any shape, Give up is in view, and isn't where a second click would land" {
+  set_time_limit(120s)
+  tab = open_game()
+  tab.press("space")
+  tab.press("p")
+  tab.click("Start over")
+  wait(1s)
+  for width in widths {
+    for height in heights {
+      tab.resize(width, height)
+      is_in_the_way = tab.bounding_box("Give up").overlaps(tab.bounding_box(css(".panel > header")))
+      expect (width, height, is_in_the_way) == (width, height, false)
+      expect ["Keep going", "Give up"].all(button => is_in_window(tab, button, width, height))
     }
   }
 }

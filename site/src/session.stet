@@ -1,5 +1,6 @@
 // The game that's being played, and what the player can do to it.
 import storage
+import widgets/dialog
 import ./journal { Journal }
 import ./rules/firings { Firing }
 import ./rules/game { Event, Game }
@@ -10,8 +11,9 @@ import ./seeds { Seeds }
 import ./sound
 import ./words { announcement }
 
-// Once a game has ended, the dust is left `settling` for a moment before the results are shown.
-pub type Phase = ready | playing | paused | settling | over
+// While the page is `asking` whether to give up, only an answer ends the pause. Once a game has
+// ended, the dust is left `settling` for a moment before the results are shown.
+pub type Phase = ready | playing | paused | asking | settling | over
 
 // A slow frame counts for no more than this, so that the game never leaps ahead of the player.
 const longest_frame_ms = 100.0
@@ -27,6 +29,7 @@ pub var latest_news = ""
 pub var is_new_best = false
 
 pub live forecast = @game.forecast()
+pub live is_paused = @phase is :paused | :asking
 
 // A result is saved as its game leaves play, so one that has ended is never paused or running.
 tested claim (@game.kiln.ending() is not none) == (@phase is :settling | :over)
@@ -37,7 +40,7 @@ pub fn press() {
   match @phase {
     :ready | :paused => @phase = :playing
     :playing => follow_up(@game.press())
-    :settling | :over => {}
+    :asking | :settling | :over => {}
   }
 }
 
@@ -49,14 +52,28 @@ pub fn toggle_pause() {
   if @phase == :paused { @phase = :playing } else { pause() }
 }
 
-pub fn give_up() { set_up(@game.kiln.firing) }
+pub action ask_to_start_over() {
+  skip if running
+
+  @phase = :asking
+  is_sure = await dialog.confirm(
+    "Give up this unloading?",
+    accept: "Give up",
+    decline: "Keep going",
+    is_destructive: true,
+  )
+
+  if is_sure { give_up() } else { @phase = :paused }
+}
+
+fn give_up() { set_up(@game.kiln.firing) }
 
 pub fn try_again() { choose(@game.kiln.firing) }
 
 pub fn choose(firing: Firing) {
   claim if old @phase is not :ready | :over { identical(@game, old @game) and @phase == old @phase }
 
-  set_up(firing)
+  if @phase is :ready | :over { set_up(firing) }
 }
 
 fn set_up(firing: Firing) {
@@ -67,11 +84,11 @@ fn set_up(firing: Firing) {
 }
 
 fn advance(ms: F64) {
-  if @phase != :paused { @journal.now_ms += ms }
+  if not @is_paused { @journal.now_ms += ms }
   match @phase {
     :ready => @game.wander(ms)
     :playing => follow_up(@game.advance(ms))
-    :paused | :settling | :over => {}
+    :paused | :asking | :settling | :over => {}
   }
 }
 

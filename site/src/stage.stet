@@ -48,6 +48,6 @@ pub view Stage() {
       on.pointerdown={if event.button == 0 { session.press() }}
       on.mount={await keep_painted(element)}
     ></canvas>
-    if session.phase == :paused { <p class="curtain">"Paused"</p> }
+    if session.is_paused { <p class="curtain">"Paused"</p> }
   </div>
 }
