@@ -88,3 +88,35 @@ test "giving up goes back to the first screen, and saves no record" {
   tab.click("Start unbricking")
   expect time(tab) == "6:00" and tally(tab) == ["67", "0", "0 of 10"]
 }
+
+test "Space works the button that was tabbed to, and pulls nothing" {
+  tab = open_game()
+  tab.press("space")
+  tab.press("tab")
+  expect tab.is_focused("Pause")
+  tab.press("space")
+  expect tab.is_visible("Paused") and tally(tab)[0] == "67"
+  tab.press("space")
+  expect not tab.is_visible("Paused") and tally(tab)[0] == "67"
+  tab.press("tab")
+  tab.press("space")
+  expect tab.attribute("Mute", "aria-pressed") == "true" and tally(tab)[0] == "67"
+}
+
+test "clicking Mute leaves Space to the game" {
+  tab = open_game()
+  tab.press("space")
+  tab.click("Mute")
+  tab.press("space")
+  expect tab.attribute("Mute", "aria-pressed") == "true" and tally(tab) == ["66", "1", "0 of 10"]
+}
+
+test "after a click on Pause, one Space carries on and the next pulls a brick" {
+  tab = open_game()
+  tab.press("space")
+  tab.click("Pause")
+  tab.press("space")
+  expect not tab.is_visible("Paused") and tally(tab) == ["67", "0", "0 of 10"]
+  tab.press("space")
+  expect not tab.is_visible("Paused") and tally(tab) == ["66", "1", "0 of 10"]
+}
