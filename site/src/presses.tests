@@ -1,0 +1,152 @@
+// Works the page's controls at random, beside a plain model of what each press should do.
+import random
+import test_tabs { BrowserTab, css, wait }
+import ./rules/game { Game }
+import ./driving { open_game, tally }
+import ./seeds { Seeds }
+import ./twin { KnownSeed }
+import ./words { clock_time }
+
+with test_tabs, Seeds = KnownSeed {}
+
+// These are in the order of the Tab key.
+table Button | selector: Str {
+  start_over | "[aria-label='Start over']"
+  pause      | "[aria-label=Pause]"
+  mute       | "[aria-label=Mute]"
+  pull       | "#press"
+}
+
+type Step = key(Str) | tab_to(Button) | click(Button) | tap(Button) | click_kiln | give_up
+type Screen = first | playing | paused | question
+
+data Model {
+  game: Game,
+  screen: Screen = :first,
+  is_muted: Bool = false,
+  focus: Button? = none,
+  was_tabbed_to: Bool = false,
+}
+
+fn Model.offers(self, button: Button) -> Bool {
+  match button {
+    :start_over => @screen == :paused
+    :pause => @screen is :playing | :paused
+    :mute | :pull => @screen != :question
+  }
+}
+
+fn Model.work(edit self, button: Button) {
+  if not @offers(button) { return }
+  match button {
+    :start_over => @screen = :question
+    :pause => @screen = if @screen == :paused { :playing } else { :paused }
+    :mute => @is_muted = not @is_muted
+    :pull => if @screen == :playing { _ = @game.press() } else { @screen = :playing }
+  }
+
+  if @screen == :playing and @focus == :start_over { @focus = none }
+}
+
+fn Model.press_key(edit self, key: Str) {
+  match key {
+    "space" | "enter" | "escape" if @screen == :question => @screen = :paused
+    "space" => @work(if @was_tabbed_to { @focus else :pull } else { :pull })
+    "enter" => if @focus is some(button) { @work(copy button) }
+    "p" => @work(:pause)
+    "m" => @work(:mute)
+    else => {}
+  }
+}
+
+fn Model.reach(edit self, button: Button?, was_tabbed_to: Bool) {
+  @focus = button
+  @was_tabbed_to = was_tabbed_to
+}
+
+// Space is the key that matters most, so it's drawn most often.
+fn Model.possible_steps(self) -> List<Step> {
+  keys: List<Str> = ["space", "space", "space", "space", "enter", "escape", "p", "m"]
+  var steps = keys.map(key => Step.key(key))
+  steps.push(if @screen == :question { :give_up } else { :click_kiln })
+  for button in Button.all.filter(button => @offers(button)) {
+    steps.extend([Step.click(button), :tap(button)])
+    if @focus != button { steps.push(:tab_to(button)) }
+  }
+
+  steps
+}
+
+fn take_step(tab: BrowserTab, edit model: Model, step: Step) {
+  match step {
+    :key(key) => {
+      tab.press(key)
+      model.press_key(key)
+    }
+    :tab_to(button) => {
+      // The firings come between the buttons, and the focus may be among them.
+      is_behind = if model.focus is some(focus) {
+        Int(button) < Int(focus)
+      } else {
+        tab.count(css("input:focus")) == 1 and button != :pull
+      }
+
+      while not tab.is_focused(css(button.selector)) {
+        tab.press(if is_behind { "shift+tab" } else { "tab" })
+      }
+
+      model.reach(button, true)
+    }
+    :click(button) | :tap(button) => {
+      if step is :tap(_) { tab.tap(css(button.selector)) } else { tab.click(css(button.selector)) }
+      model.reach(button, false)
+      model.work(button)
+    }
+    :click_kiln => {
+      tab.click(css("#kiln"))
+      model.reach(none, false)
+      model.work(:pull)
+    }
+    :give_up => {
+      tab.click("Give up")
+      model = Model { game: Game(:first_light, Seeds.draw()), is_muted: model.is_muted }
+    }
+  }
+}
+
+// This is long enough that no two clicks are a double click, and for the hand to find a new brick.
+fn pass_time(edit model: Model) {
+  wait(600ms)
+  for _ in 0..6 {
+    if model.screen == :first { model.game.wander(100.0) }
+    if model.screen == :playing { _ = model.game.advance(100.0) }
+  }
+}
+
+fn screen_of(tab: BrowserTab) -> Screen {
+  if tab.is_visible("Give up this unloading?") { return :question }
+  if tab.is_visible("Start unbricking") { return :first }
+  if tab.is_visible("Paused") { :paused } else { :playing }
+}
+
+test "each press of a key or a pointer does its one thing, whatever came before" {
+  set_time_limit(180s)
+
+  // A walk takes some ten seconds, which is too long for a generated seed's 200 runs.
+  seed = each(1, 2, 3, 4)
+  tab = open_game()
+  var model = Model { game: Game(:first_light, Seeds.draw()) }, rng = random.new(seed)
+  for turn in 0..40 {
+    // Every other step is a key, which tries whatever the step before left with the focus.
+    steps = model.possible_steps().filter(step => (step is :key(_)) == (turn % 2 == 1))
+    step = steps[rng.below(steps.size)]
+    take_step(tab, edit model, step)
+    if model.game.kiln.ending() is not none { return }
+    pass_time(edit model)
+    is_muted = tab.attribute(css(Button.mute.selector), "aria-pressed") == "true"
+    expect (step, screen_of(tab), is_muted) == (step, model.screen, model.is_muted)
+    if model.screen == :first { continue }
+    expect (step, tally(tab)[1]) == (step, "{model.game.kiln.wall.tally().removed}")
+    expect tab.texts(css(".clock strong")) == [clock_time(model.game.kiln.minutes_left())]
+  }
+}
