@@ -22,8 +22,6 @@ It's written in Stet, whose pages are experimental. It has been tried only in Ch
 - Should every game be winnable? The hand wanders at random, and doesn't always reach the right
   bricks in time. Over 500 games of each firing, the careful scripted player is flawless in from 93%
   (Overslept) to 100% (First light). The alternative is a hand that hurries to those bricks late on.
-- Should Space work a focused Pause or Mute button? It always pulls a brick, so that clicking Mute
-  doesn't take the key from the game. Enter works those buttons, and so do P and M.
 
 ## The rules
 
@@ -34,6 +32,9 @@ The brief, SPEC.md, is loose, so the numbers here are this game's own choices.
   over appears beside it, and asks first: a game in progress is given up only when the player has
   been asked and has said so, and it saves no record. While the question is up, nothing pulls a
   brick or restarts the clock. "Keep going", or Escape, goes back to the pause.
+- One press of a key or a pointer does one thing, so working Pause, Mute or Start over never pulls a
+  brick or lifts a pot. Space works a button that was reached by the keyboard, as Enter does. A click
+  or a tap on a button leaves Space to the game, and so does choosing a firing by any means.
 - A brick is supported by the floor, or by any one standing brick that it overlaps in the course
   below. Ten fallen bricks are a collapse, which ends the game. A falling brick never hits a pot.
 - Air leaves by the gaps above the average height of all the gaps, and comes in at the rest. The

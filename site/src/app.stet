@@ -1,8 +1,9 @@
-import icons { Icon }
+import icons
 import widgets/dialog
 import widgets/shortcuts
 import ./briefing { Briefing }
 import ./gauges { BrickCount, MarketClock, WareList }
+import ./icon_button { IconButton }
 import ./results { Results }
 import ./rules/game { Game, is_brief }
 import ./seeds { RandomSeeds, Seeds }
@@ -42,7 +43,10 @@ view Page() {
 
   <main
     class="game dark"
-    on.keydown={if @listener.press(event, @commands) is some(id) and not event.repeat { run(id) }}
+    on.keydown={
+      icon_button.notice_key(event)
+      if @listener.press(event, @commands) is some(id) and not event.repeat { run(id) }
+    }
   >
     <Stage/>
     <aside class="panel">
@@ -71,28 +75,22 @@ view Heading() {
   <header>
     <h1>"Unbricking the Kiln"</h1>
     if session.is_paused {
-      <button class="ghost icon" aria-label="Start over" on.click={session.ask_to_start_over()}>
-        <Icon name={icons.rotate_ccw}/>
-      </button>
+      <IconButton label="Start over" icon={icons.rotate_ccw} on.click={session.ask_to_start_over()}/>
     }
     if session.phase == :playing or session.is_paused {
-      <button
-        class="ghost icon"
-        aria-label="Pause"
+      <IconButton
+        label="Pause"
+        icon={if session.is_paused { icons.play } else { icons.pause }}
         aria-pressed={session.is_paused}
         on.click={session.toggle_pause()}
-      >
-        <Icon name={if session.is_paused { icons.play } else { icons.pause }}/>
-      </button>
+      />
     }
-    <button
-      class="ghost icon"
-      aria-label="Mute"
+    <IconButton
+      label="Mute"
+      icon={if sound.muted.value { icons.volume_x } else { icons.volume_2 }}
       aria-pressed={sound.muted.value}
       on.click={sound.toggle()}
-    >
-      <Icon name={if sound.muted.value { icons.volume_x } else { icons.volume_2 }}/>
-    </button>
+    />
   </header>
 }
 

@@ -44,6 +44,7 @@ pub view Briefing() {
     for firing in Firing.all {
       <label class.chosen={firing == @chosen}>
         <input
+          id={firing.name}
           type="radio"
           name="firing"
           aria-label={firing.title}

@@ -120,3 +120,54 @@ test "after a click on Pause, one Space carries on and the next pulls a brick" {
   tab.press("space")
   expect not tab.is_visible("Paused") and tally(tab) == ["66", "1", "0 of 10"]
 }
+
+test "Space starts the game after a firing is chosen by the arrow keys, a click or a tap" {
+  way = each("arrow", "click", "tap")
+  tab = open_game()
+  tab.press("tab")
+  expect tab.is_focused("Mute")
+  match way {
+    "click" => tab.click("Kitchen ware")
+    "tap" => tab.tap("Kitchen ware")
+    else => for key in ["tab", "down"] { tab.press(key) }
+  }
+
+  tab.press("space")
+  expect time(tab) == "5:50" and tab.attribute("Mute", "aria-pressed") == "false"
+}
+
+test "Space starts the game after the results, though Mute was tabbed to before them" {
+  set_time_limit(120s)
+  (way_out, first_time) = each(("Try again", "6:20"), ("Next firing", "5:15"), ("escape", "6:20"))
+  tab = open_game()
+  tab.click("Overslept")
+  tab.click("Start unbricking")
+  while not tab.is_focused("Mute") { tab.press("shift+tab") }
+  wait(103s)
+  if way_out == "escape" { tab.press("escape") } else { tab.press_in(way_out, "space") }
+  tab.press("space")
+  expect tab.attribute("Mute", "aria-pressed") == "false" and time(tab) == first_time
+}
+
+test "a held key works a button once, and only the one that it went down on" {
+  key = each("space", "enter")
+  tab = open_game()
+  tab.click("Start unbricking")
+  tab.key_down(key)
+  tab.press("shift+tab")
+  tab.key_repeat(key)
+  tab.key_up(key)
+  expect tally(tab)[1] == "1" and tab.attribute("Mute", "aria-pressed") == "false"
+  for (button, sign) in [("Pause", "Paused"), ("Start over", question)] {
+    tab.press("shift+tab")
+    expect tab.is_focused(button)
+    tab.key_down(key)
+    for _ in 0..3 {
+      wait(300ms)
+      tab.key_repeat(key)
+    }
+
+    tab.key_up(key)
+    expect tab.is_visible(sign) and tally(tab)[1] == "1"
+  }
+}

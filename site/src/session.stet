@@ -81,6 +81,9 @@ fn set_up(firing: Firing) {
   @journal = Journal {}
   @latest_news = ""
   @phase = :ready
+
+  // A dialog would hand the focus back to a button such as Mute, where Space can't start the game.
+  Window.focus(firing.name)
 }
 
 fn advance(ms: F64) {
