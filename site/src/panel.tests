@@ -81,3 +81,60 @@ test "the five firings, their stars, how to play and the start button are in vie
     expect tab.count(css("label .earned")) == 10 and tab.texts(css("label small")).size == 5
   }
 }
+
+// These have the least room of their kind, or lie on either side of one of the styles' limits.
+const shapes: List<(Int, Int)> = [
+  (360, 640), (360, 900), (412, 732), (600, 640), (601, 640), (640, 640), (641, 640), (601, 900),
+  (601, 901), (900, 900), (901, 901), (1024, 1366), (640, 360), (640, 480), (640, 520), (640, 521),
+  (1920, 360), (1280, 720), (1920, 1080),
+]
+
+// The picture goes over the panel in a tall window, and beside it in a wide one.
+fn picture_due(width: F64, height: F64) -> (F64, F64) {
+  if width <= height { (width, min(0.54 * height, 1.2 * width)) } else { (width - 368.0, height) }
+}
+
+fn has_full_gauges(tab: BrowserTab) -> Bool {
+  tab.bounding_boxes(css(".wares .name, .wares .state")).all(box => box.height > 4.0)
+}
+
+// A full gauge is 62.4 pixels high, and 5.6 from the next.
+fn height_of_full_gauges(pots: Int) -> F64 { F64(pots) * 68.0 - 5.6 }
+
+test "in a window of any shape, every gauge is in view, and in full if there's room" {
+  set_time_limit(180s)
+  tab = open_with_records(each(false, true))
+  for firing in Firing.all {
+    tab.reload()
+    tab.click(firing.title)
+    tab.press("space")
+    tab.press("p")
+    pots = firing.pieces().size
+    for (width, height) in shapes {
+      tab.resize(width, height)
+      place = (firing, width, height)
+      expect (place, hidden_in_game(tab, window_of(width, height), pots)) == (place, [])
+      has_room = tab.bounding_box(css(".details")).height >= height_of_full_gauges(pots)
+      expect (place, has_full_gauges(tab)) == (place, has_room)
+      (picture, due) = (tab.bounding_box(css("#kiln")), picture_due(F64(width), F64(height)))
+      expect picture.width >= due.0 - 0.1 and picture.height >= due.1 - 0.1
+    }
+  }
+}
+
+test "in a window of any shape, the first screen shows the choice, and that there are rules" {
+  set_time_limit(120s)
+  tab = open_with_records(each(false, true))
+  for (width, height) in shapes {
+    tab.resize(width, height)
+    expect (width, height, hidden_before_game(tab, window_of(width, height))) == (width, height, [])
+    heading = tab.bounding_box(css("h2", text: "The rules"))
+    expect is_within(heading, tab.bounding_box(css(".details")))
+    is_in_the_way = tab.bounding_box(css("fieldset")).overlaps(heading)
+    expect (width, height, is_in_the_way) == (width, height, false)
+    expect not tab.overflows_horizontally(css("label"))
+    tab.scroll_by(css(".details"), 0.0, 2000.0)
+    expect is_within(tab.bounding_box(css(".keys")), tab.bounding_box(css(".details")))
+    tab.scroll_by(css(".details"), 0.0, -2000.0)
+  }
+}
