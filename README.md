@@ -35,6 +35,11 @@ The brief, SPEC.md, is loose, so the numbers here are this game's own choices.
 - One press of a key or a pointer does one thing, so working Pause, Mute or Start over never pulls a
   brick or lifts a pot. Space works a button that was reached by the keyboard, as Enter does. A click
   or a tap on a button leaves Space to the game, and so does choosing a firing by any means.
+- In any window that's at least 360 by 640, or 640 by 360, nothing that the player needs has to be
+  scrolled to. In a game that's every pot's gauge, the clock, the count and the buttons. The gauges
+  are shown in full if they all fit. Otherwise they lose their line of words, and then their names,
+  and the kiln gives up no room to them. Before a game it's the five firings with their stars, how
+  to play and the start button. The longer rules are below those, and their heading stays in view.
 - A brick is supported by the floor, or by any one standing brick that it overlaps in the course
   below. Ten fallen bricks are a collapse, which ends the game. A falling brick never hits a pot.
 - Air leaves by the gaps above the average height of all the gaps, and comes in at the rest. The

@@ -75,9 +75,9 @@ body { background: var(--soot) }
 }
 
 .panel p { margin: 0 }
-.details { position: relative; flex: 1; min-height: 0; overflow-y: auto }
+.details { position: relative; flex: 1; min-height: 0; overflow-y: auto; container-type: size }
 
-.keys { display: flex; gap: 1.25rem; margin: 0.9rem 0 0; color: var(--faint) }
+.keys { display: flex; gap: 1.25rem; margin: 0.9rem 0 0.1rem; color: var(--faint) }
 .keys > div { gap: 0.5rem; padding: 0; border: 0 }
 
 #press {
@@ -103,7 +103,15 @@ dialog.results { width: min(46rem, 100vw - 1.5rem); max-width: none }
 .clock progress { grid-column: 1 / -1; width: 100% }
 .clock.late :is(strong, span) { color: var(--cracked) }
 
-.wares { display: grid; gap: 0.35rem; margin: 0; padding: 0; list-style: none }
+/* A container query can't read a variable, but its ems are its container's. So an em here is the
+   height of all the pots' gauges in full, which the queries below compare with the room there is. */
+.gauges { font-size: calc(var(--pots) * (3.9rem + 0.35rem) - 0.35rem) }
+
+.wares { display: grid; gap: 0.35rem; margin: 0; padding: 0; font-size: var(--font-size); list-style: none }
+
+@media (pointer: coarse) {
+  .wares { font-size: 1rem }
+}
 
 .wares li {
   display: grid;
@@ -119,7 +127,8 @@ dialog.results { width: min(46rem, 100vw - 1.5rem); max-width: none }
 
 .wares li.out { background: none; box-shadow: inset 0 0 0 1px var(--ash) }
 .wares li.strained { background: #4d1a22; box-shadow: inset 0 0 0 1px var(--cracked) }
-.wares .name { font-weight: 600 }
+.wares :is(.name, .state) { overflow: hidden; white-space: nowrap; text-overflow: ellipsis }
+.wares .name { font-weight: 600; line-height: 1.3rem }
 .wares .name small { font-weight: 400; color: var(--faint) }
 .wares .state { font-size: 0.78rem; color: var(--faint) }
 .wares .strained .state { color: #ffd0d4; font-weight: 600 }
@@ -151,7 +160,7 @@ dialog.results { width: min(46rem, 100vw - 1.5rem); max-width: none }
   dialog.confirm { margin-top: min(15dvh, 30vw) }
 }
 
-@media (max-width: 600px), (max-height: 520px) {
+@media (max-width: 600px), (max-height: 520px), (max-aspect-ratio: 1) and (max-height: 900px) {
   .panel { gap: 0.45rem; padding: 0.4rem 0.85rem 0.7rem }
   .panel h1 { font-size: 1.2rem }
   .clock strong { font-size: 1.3rem }
@@ -171,13 +180,22 @@ dialog.results { width: min(46rem, 100vw - 1.5rem); max-width: none }
   .tally > div { display: block }
 }
 
-/* A phone has room for the pots only as rows of small gauges. */
+/* Without room for the full gauges, the pots share what there is, and lose a line of words. */
 
-@media (max-width: 600px) {
-  .wares { grid-template-columns: repeat(auto-fit, minmax(2.3rem, 1fr)); gap: 0.2rem }
+@container (height < 1em) or (width < 20rem) {
+  .wares { grid-auto-rows: minmax(0, 3.9rem); align-content: start; height: 100%; gap: 0.2rem }
+  .wares li { grid-template-columns: 2rem minmax(0, 1fr) auto; min-height: 0; padding-block: 0 }
+  .wares .state { position: absolute; width: 1px; height: 1px; clip-path: inset(50%) }
+  .wares .figures, .wares .condition { line-height: 1.15 }
+}
+
+/* With less room still, they go side by side, without their names. */
+
+@container (height < 0.6em) or (width < 20rem) {
+  .wares { grid-template-columns: repeat(auto-fit, minmax(2.3rem, 1fr)); grid-auto-rows: auto }
   .wares li { grid-template: auto 0.7rem auto / minmax(0, 1fr); align-content: start; gap: 0.1rem; padding: 0.4rem 0.2rem }
-  .wares .portrait { max-width: 2.75rem; justify-self: center }
-  .wares :is(.name, .state) { position: absolute; width: 1px; height: 1px; overflow: hidden; clip-path: inset(50%) }
-  .wares .figures { justify-items: center; min-width: 0 }
+  .wares .portrait { max-width: clamp(1.5rem, 100cqh - 3.8rem, 2.75rem); justify-self: center }
+  .wares .name { position: absolute; width: 1px; height: 1px; clip-path: inset(50%) }
+  .wares .figures { justify-items: center; justify-content: center; min-width: 0 }
   .wares .condition { font-size: 0.7rem }
 }

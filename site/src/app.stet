@@ -58,7 +58,9 @@ view Page() {
         </div>
       } else {
         <MarketClock kiln={session.game.kiln}/>
-        <div class="details"><WareList kiln={session.game.kiln}/></div>
+        <div class="details gauges" style.--pots={session.game.kiln.wares.size}>
+          <WareList kiln={session.game.kiln}/>
+        </div>
         <BrickCount kiln={session.game.kiln}/>
       }
       <PressButton/>
@@ -75,7 +77,11 @@ view Heading() {
   <header>
     <h1>"Unbricking the Kiln"</h1>
     if session.is_paused {
-      <IconButton label="Start over" icon={icons.rotate_ccw} on.click={session.ask_to_start_over()}/>
+      <IconButton
+        label="Start over"
+        icon={icons.rotate_ccw}
+        on.click={session.ask_to_start_over()}
+      />
     }
     if session.phase == :playing or session.is_paused {
       <IconButton

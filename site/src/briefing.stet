@@ -14,6 +14,25 @@ pub view Briefing() {
     <strong>"tap, click or press Space"</strong>
     " to pull the brick beneath it."
   </p>
+  <fieldset>
+    <legend>"Choose a firing"</legend>
+    for firing in Firing.all {
+      <label class.chosen={firing == @chosen}>
+        <input
+          id={firing.name}
+          type="radio"
+          name="firing"
+          aria-label={firing.title}
+          checked={firing == @chosen}
+          on.change={session.choose(firing)}
+        />
+        <span>{firing.title}</span>
+        <Record best={session.saved.value.best(firing)}/>
+      </label>
+    }
+  </fieldset>
+  <p class="advice">{advice(@chosen)}</p>
+  <h2>"The rules" <Icon name={icons.arrow_down}/></h2>
   <ul class="rules">
     <li>
       <Icon name={icons.wind}/>
@@ -39,24 +58,6 @@ pub view Briefing() {
       "Once a pot is uncovered and down to {handling_heat / degree}°, a press lifts it out."
     </li>
   </ul>
-  <fieldset>
-    <legend>"Choose a firing"</legend>
-    for firing in Firing.all {
-      <label class.chosen={firing == @chosen}>
-        <input
-          id={firing.name}
-          type="radio"
-          name="firing"
-          aria-label={firing.title}
-          checked={firing == @chosen}
-          on.change={session.choose(firing)}
-        />
-        <span>{firing.title}</span>
-        <Record best={session.saved.value.best(firing)}/>
-      </label>
-    }
-  </fieldset>
-  <p class="advice">{advice(@chosen)}</p>
 }
 
 view Record(best: Best) {

@@ -2,6 +2,8 @@
 import test_tabs { BoundingBox, BrowserTab, css, open_blank_tab }
 import ./rules/firings { Firing }
 import ./driving { course_pixels }
+import ./seeds { Seeds }
+import ./twin { KnownSeed, Twin }
 
 with test_tabs
 
@@ -136,5 +138,23 @@ test "in a window of any shape, the first screen shows the choice, and that ther
     tab.scroll_by(css(".details"), 0.0, 2000.0)
     expect is_within(tab.bounding_box(css(".keys")), tab.bounding_box(css(".details")))
     tab.scroll_by(css(".details"), 0.0, -2000.0)
+  }
+}
+
+test "the gauges of pots that are spoiled or on the bench fit too" with Seeds = KnownSeed {} {
+  set_time_limit(180s)
+  var twin = Twin(:great_fair)
+  tab = twin.tab
+  tab.resize(360, 640)
+  twin.play_hastily_until(game => {
+    game.kiln.wares.any(ware => ware.pot.condition == :cracked)
+      and game.kiln.wares.any(ware => ware.is_out)
+  })
+
+  for (width, height) in ticket_sizes + [(1366, 900)] {
+    tab.resize(width, height)
+    expect not_within(tab, tab.bounding_box(css(".details")), [".wares li", ".condition"], 7) == []
+    conditions = tab.bounding_boxes(css(".condition"))
+    for i, gauge in tab.bounding_boxes(css(".wares li")) { expect is_within(conditions[i], gauge) }
   }
 }
