@@ -8,11 +8,11 @@ import ./results { Results }
 import ./rules/game { Game, is_brief }
 import ./seeds { RandomSeeds, Seeds }
 import ./session
-import ./sound
+import ./sound { BrowserSpeaker, Speaker }
 import ./stage { Stage }
 import ./words { press_label }
 
-with Seeds = RandomSeeds {}
+with Seeds = RandomSeeds {}, Speaker = BrowserSpeaker {}
 
 // However long the browser stalls, no one step of the game is more than a tenth of a second.
 claim before Game.advance(_, ms) { is_brief(ms) }

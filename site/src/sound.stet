@@ -10,6 +10,25 @@ pub live muted = storage.slot("muted", false)
 // A browser allows sound only after a click or a key press, so this is made at the first of those.
 var audio: AudioContext? = none
 
+// Whether the browser is holding the sound back. It's a port so that a test can be such a browser.
+pub port Speaker {
+  is_suspended() -> Bool
+  resume() within forever -> resumed | refused
+}
+
+pub data BrowserSpeaker {}
+
+pub BrowserSpeaker is Speaker {
+  // An iPhone says `interrupted` after a call, or once its screen has been locked.
+  fn is_suspended(self) -> Bool { sound.audio?.state is some(:suspended | :interrupted) }
+
+  fn resume(self) -> Speaker.resume {
+    context = sound.audio else return :refused
+    await context.resume() catch _ { return :refused }
+    :resumed
+  }
+}
+
 pub fn toggle() { @muted.set(not @muted.value) }
 
 pub fn wake() {
