@@ -1,5 +1,6 @@
-import test_tabs { css }
-import ./driving { open_game }
+import sim { Sim }
+import test_tabs { BrowserTab, css, wait }
+import ./driving { open_game, tally }
 
 with test_tabs
 
@@ -23,7 +24,49 @@ test "the sound is asked to resume as a finger lifts, and not again once it has"
   tab.finger_down(css("#kiln"), 100.0, 100.0)
   expect asks() == 0
   tab.finger_up()
-  expect asks() == 1
+  asked = asks()
+  expect asked > 0
   tab.tap(css("#kiln"))
-  expect asks() == 1
+  expect asks() == asked
+}
+
+// A browser that never lets the sound go. A real one may refuse, or just leave the request waiting.
+type SilentSpeaker { answer_ms: Int }
+
+SilentSpeaker is Speaker {
+  fn is_suspended(self) -> Bool { true }
+
+  fn resume(self) -> Speaker.resume {
+    Sim.delay(@answer_ms)
+    :refused
+  }
+}
+
+type Way = tap | click | key
+
+fn expect_to_ask(tab: BrowserTab, way: Way, target: Str) {
+  wait(600ms)
+  before = asks()
+  match way {
+    :tap => tab.tap(target)
+    :click => tab.click(target)
+    :key => if target == css("#kiln") { tab.press("space") } else { tab.press_in(target, "space") }
+  }
+
+  expect (target, asks() > before) == (target, true)
+}
+
+test "while it's suspended, each tap, click or key anywhere asks again, and the game goes on"
+    with Speaker = SilentSpeaker { answer_ms: each(0, 3_600_000) } {
+  set_time_limit(120s)
+  way = each(Way.tap, :click, :key)
+  tab = open_game()
+  for target in [css("#press"), css("#kiln"), "Mute", "Mute", "Pause", "Start over", "Keep going"] {
+    expect_to_ask(tab, way, target)
+  }
+
+  expect tab.is_visible("Paused") and tally(tab) == ["66", "1", "0 of 10"]
+  expect tab.texts(css(".clock strong")) == ["6:02"] and tab.count(css("[role=alert] *")) == 0
+  for target in ["Start over", "Give up"] { expect_to_ask(tab, way, target) }
+  expect tab.is_visible("Start unbricking")
 }
