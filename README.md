@@ -40,6 +40,9 @@ The brief, SPEC.md, is loose, so the numbers here are this game's own choices.
   are shown in full if they all fit. Otherwise they lose their line of words, and then their names,
   and the kiln gives up no room to them. Before a game it's the five firings with their stars, how
   to play and the start button. The longer rules are below those, and their heading stays in view.
+- Whenever the browser has the sound suspended, each finished tap, click or key press asks for it to
+  resume. A refusal does nothing to the game, and the sounds that are missed aren't played later.
+  Mute silences everything, even a sound that has begun.
 - A brick is supported by the floor, or by any one standing brick that it overlaps in the course
   below. Ten fallen bricks are a collapse, which ends the game. A falling brick never hits a pot.
 - Air leaves by the gaps above the average height of all the gaps, and comes in at the rest. The
@@ -117,8 +120,15 @@ The proofs are of the calls that return, and none says what's drawn.
   the length of each strain bar, and crazing and cracks. They also look for a gap, a stacked brick,
   rubble, cold air, the red of a warning and the pots on the bench.
 
-The rest of the picture, such as the words on it, was checked by eye. Most of the sounds run in the
-tests, but nobody has listened to them.
+- Asking for the sound. Tests stand in for a browser that resumes it, one that refuses and one that
+  never answers, and use taps, clicks and keys on every button of a game and its question.
+
+The rest of the picture, such as the words on it, was checked by eye.
+
+The sound has also been tried once by hand, in Chromium with no screen, by suspending it and
+measuring its output. A simulated tap or a key resumed it, a refusal changed nothing, no missed sound
+came late, and Mute left it silent. No test in the project measures the output. **No real phone has
+been tried,** nor Safari or Firefox, and nobody has listened to the sounds.
 
 ## The code
 

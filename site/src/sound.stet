@@ -10,6 +10,9 @@ pub live muted = storage.slot("muted", false)
 // A browser allows sound only after a click or a key press, so this is made at the first of those.
 var audio: AudioContext? = none
 
+// Every sound goes through this, so that Mute also stops those that have begun, or were held back.
+var main_volume: GainNode? = none
+
 // Whether the browser is holding the sound back. It's a port so that a test can be such a browser.
 pub port Speaker {
   is_suspended() -> Bool
@@ -32,7 +35,40 @@ pub BrowserSpeaker is Speaker {
 pub fn toggle() { @muted.set(not @muted.value) }
 
 pub fn wake() {
-  if @audio is none and window.supports("AudioContext") { @audio = AudioContext() }
+  if @audio is not none or not window.supports("AudioContext") { return }
+  context = AudioContext()
+  volume = GainNode(context)
+  volume.connect(context.destination)
+  @audio = context
+  @main_volume = volume
+}
+
+task follow_mute {
+  restart on @muted.value
+
+  if @main_volume is some(volume) {
+    volume.gain.value = if @muted.value { 0.0 } else { 1.0 }
+  }
+}
+
+// Sounds that were made while it's suspended would all come out at once as it resumed.
+fn is_silent() -> Bool { @muted.value or Speaker.is_suspended() }
+
+// A browser lets the sound go only in answer to a press, and a phone only as one ends. Browsers
+// differ in which event that is, and a screen reader may send nothing but a click.
+task resume_after_each_press {
+  window.on_pointerup(_ => ask_to_resume(), capture: true)
+  window.on_touchend(_ => ask_to_resume(), capture: true)
+  window.on_click(_ => ask_to_resume(), capture: true)
+  window.on_keyup(_ => ask_to_resume(), capture: true)
+  await until false
+}
+
+// A browser may never answer, so one request can't wait for another.
+action ask_to_resume() {
+  overlap if running
+
+  if Speaker.is_suspended() { _ = await Speaker.resume() }
 }
 
 pub fn play(event: Event) {
@@ -79,12 +115,12 @@ fn fade(context: AudioContext, loudness: F64, start: F64, seconds: F64) -> GainN
   volume = GainNode(context)
   volume.gain.set_value_at_time(loudness, start)
   volume.gain.exponential_ramp_to_value_at_time(0.001, start + seconds)
-  volume.connect(context.destination)
+  if @main_volume is some(main_volume) { volume.connect(main_volume) }
   volume
 }
 
 fn tone(pitch: F64, loudness: F64, seconds: F64, delay: F64 = 0.0) {
-  if @muted.value { return }
+  if is_silent() { return }
   context = @audio else return
   start = context.current_time + delay
   wave = OscillatorNode(context, frequency: pitch)
@@ -94,7 +130,7 @@ fn tone(pitch: F64, loudness: F64, seconds: F64, delay: F64 = 0.0) {
 }
 
 fn hiss(pitch: F64, loudness: F64, seconds: F64, delay: F64 = 0.0) {
-  if @muted.value { return }
+  if is_silent() { return }
   context = @audio else return
   start = context.current_time + delay
   source = AudioBufferSourceNode(context, buffer: white_noise(context), loop_value: true)
