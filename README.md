@@ -17,17 +17,28 @@ It's written in Stet, whose pages are experimental. It has been tried only in Ch
     stet prove
     stet release        # writes the site to site/dist
 
-## Open questions
-
-- Should every game be winnable? The hand wanders at random, and doesn't always reach the right
-  bricks in time. Over 500 games of each firing, the careful scripted player is flawless in from 93%
-  (Overslept) to 100% (First light). The alternative is a hand that hurries to those bricks late on.
-
 ## The rules
 
 The brief, SPEC.md, is loose, so the numbers here are this game's own choices.
 
 - A second is a minute on the clock. The game pauses when you leave its window.
+- A brick is supported by the floor, or by any one standing brick that it overlaps in the course
+  below. Ten fallen bricks are a collapse, which ends the game. A falling brick never hits a pot.
+- Air leaves by the gaps above the average height of all the gaps, and comes in at the rest. The
+  further it climbs, the stronger it is. A pot also cools a little through a sealed door, and more
+  through a gap in front of it.
+- A pot can bear to lose 120° a minute, divided by its thickness in millimeters. Any faster, and it
+  throbs red while a bar fills with its strain. It crazes halfway along the bar, and cracks at the
+  end. The strain drains away once the cooling slows.
+- A whole pot sells for its price, a crazed one for half, and one that's cracked or still inside for
+  nothing. A fallen brick costs two coins. Emptying the kiln earns a coin for every two minutes to
+  spare, and a star. An emptied kiln earns a second star if every pot is whole, and another if no
+  brick fell.
+- Not every game can be won. The hand wanders at random, and doesn't always reach the right bricks
+  in time. That luck is part of the game.
+
+**The controls, the panel and the sound**
+
 - The pause button stays where it is during a pause, and carries on when it's pressed again. Start
   over appears beside it, and asks first: a game in progress is given up only when the player has
   been asked and has said so, and it saves no record. While the question is up, nothing pulls a
@@ -43,18 +54,6 @@ The brief, SPEC.md, is loose, so the numbers here are this game's own choices.
 - Whenever the browser has the sound suspended, each finished tap, click or key press asks for it to
   resume. A refusal does nothing to the game, and the sounds that are missed aren't played later.
   Mute silences everything, even a sound that has begun.
-- A brick is supported by the floor, or by any one standing brick that it overlaps in the course
-  below. Ten fallen bricks are a collapse, which ends the game. A falling brick never hits a pot.
-- Air leaves by the gaps above the average height of all the gaps, and comes in at the rest. The
-  further it climbs, the stronger it is. A pot also cools a little through a sealed door, and more
-  through a gap in front of it.
-- A pot can bear to lose 120° a minute, divided by its thickness in millimeters. Any faster, and it
-  throbs red while a bar fills with its strain. It crazes halfway along the bar, and cracks at the
-  end. The strain drains away once the cooling slows.
-- A whole pot sells for its price, a crazed one for half, and one that's cracked or still inside for
-  nothing. A fallen brick costs two coins. Emptying the kiln earns a coin for every two minutes to
-  spare, and a star. An emptied kiln earns a second star if every pot is whole, and another if no
-  brick fell.
 
 ## What's proved
 
@@ -102,6 +101,13 @@ The proofs are of the calls that return, and none says what's drawn.
   and takings are never negative. Adding a result never lowers a record, or changes another
   firing's.
 
+**Giving up**
+
+- The page sets up a new game only when a firing is chosen, which leaves a game in progress alone,
+  or after the player has answered yes to a question. This rests on Stet's experimental model of a
+  page. What the question says, that the game stands still meanwhile, and that no other code
+  replaces the game, are only tested.
+
 ## What's only tested
 
 - The draft: which way it runs, which pots it reaches and how fast it cools them. Each pot's
@@ -112,7 +118,11 @@ The proofs are of the calls that return, and none says what's drawn.
 - The page. Tests play whole games, and read back the panel, the results and the saved records. They
   pause it by a key, by leaving the window and by hiding the tab. After every event, they check that
   a game which has ended isn't left in play. They look for the kiln and the controls in windows from
-  320 by 256 up.
+  320 by 256 up, and check there that a pause moves no button.
+- That one press does one thing. Random keys, clicks and taps are compared with a model of the
+  controls.
+- That the gauges and the firings are in view. They're measured in over 20 sizes of window, with a mouse
+  and with a touch screen, in the browser's usual size of text and one set of fonts.
 - What a screen reader is given to say. In generated games, each piece of news differs from the one
   before, so that none goes unspoken. No real screen reader has been tried.
 - The picture. Tests play a game by the rules alone beside the page's, and compare the canvas's
@@ -139,6 +149,7 @@ Everything is in site/src.
 - session.stet has the state, and app.stet puts the views together.
 - twin.tests has the helpers that play a game on the page and by the rules at once. They fix its
   seed through the port in seeds.stet.
+- icon_button.stet decides whether Space is a button's or the game's.
 
 The page uses Stet's look, icons, dialog and shortcuts. It leaves out extra/data_table, since the
 pots are live gauges with nothing to sort or filter, and toasts, since news of a pot belongs on the
