@@ -34,8 +34,8 @@ The brief, SPEC.md, is loose, so the numbers here are this game's own choices.
   nothing. A fallen brick costs two coins. Emptying the kiln earns a coin for every two minutes to
   spare, and a star. An emptied kiln earns a second star if every pot is whole, and another if no
   brick fell.
-- Not every game can be won. The hand wanders at random, and doesn't always reach the right bricks
-  in time. That luck is part of the game.
+- Not every game has to be winnable. The hand wanders at random, and doesn't always reach the right
+  bricks in time. That luck is part of the game.
 
 **The controls, the panel and the sound**
 
@@ -44,8 +44,8 @@ The brief, SPEC.md, is loose, so the numbers here are this game's own choices.
   been asked and has said so, and it saves no record. While the question is up, nothing pulls a
   brick or restarts the clock. "Keep going", or Escape, goes back to the pause.
 - One press of a key or a pointer does one thing, so working Pause, Mute or Start over never pulls a
-  brick or lifts a pot. Space works a button that was reached by the keyboard, as Enter does. A click
-  or a tap on a button leaves Space to the game, and so does choosing a firing by any means.
+  brick or lifts a pot. Space works a button that was reached by the keyboard, as Enter does. A
+  click or a tap on a button leaves Space to the game, and so does choosing a firing by any means.
 - In any window that's at least 360 by 640, or 640 by 360, nothing that the player needs has to be
   scrolled to. In a game that's every pot's gauge, the clock, the count and the buttons. The gauges
   are shown in full if they all fit. Otherwise they lose their line of words, and then their names,
@@ -121,24 +121,23 @@ The proofs are of the calls that return, and none says what's drawn.
   320 by 256 up, and check there that a pause moves no button.
 - That one press does one thing. Random keys, clicks and taps are compared with a model of the
   controls.
-- That the gauges and the firings are in view. They're measured in over 20 sizes of window, with a mouse
-  and with a touch screen, in the browser's usual size of text and one set of fonts.
+- That the gauges and the firings are in view. They're measured in over 20 sizes of window, with a
+  mouse and with a touch screen, in the browser's usual size of text and one set of fonts.
 - What a screen reader is given to say. In generated games, each piece of news differs from the one
   before, so that none goes unspoken. No real screen reader has been tried.
 - The picture. Tests play a game by the rules alone beside the page's, and compare the canvas's
   pixels with it: the glove and its dots, the three colors of outline, the bricks that would fall,
   the length of each strain bar, and crazing and cracks. They also look for a gap, a stacked brick,
   rubble, cold air, the red of a warning and the pots on the bench.
-
 - Asking for the sound. Tests stand in for a browser that resumes it, one that refuses and one that
   never answers, and use taps, clicks and keys on every button of a game and its question.
 
 The rest of the picture, such as the words on it, was checked by eye.
 
-The sound has also been tried once by hand, in Chromium with no screen, by suspending it and
-measuring its output. A simulated tap or a key resumed it, a refusal changed nothing, no missed sound
-came late, and Mute left it silent. No test in the project measures the output. **No real phone has
-been tried,** nor Safari or Firefox, and nobody has listened to the sounds.
+The sound was also tried once outside the tests, in Chromium with no screen, by suspending it and
+measuring its output. A simulated tap or a key resumed it, a refusal changed nothing, no missed
+sound came late, and Mute left it silent. No test in the project measures the output. **No real
+phone has been tried,** nor Safari or Firefox, and nobody has listened to the sounds.
 
 ## The code
 

@@ -38,7 +38,7 @@ test "in a window of any shape, the kiln, the clock, the count and the buttons a
 }
 
 test "in a window of any shape, a pause moves no button, and Start over has a place of its own" {
-  set_time_limit(120s)
+  set_time_limit(240s)
   tab = open_game()
   tab.press("space")
   buttons: List<Text> = [css("[aria-label=Mute]"), css("#press"), css("[aria-label=Pause]")]

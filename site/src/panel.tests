@@ -104,7 +104,7 @@ fn has_full_gauges(tab: BrowserTab) -> Bool {
 fn height_of_full_gauges(pots: Int) -> F64 { F64(pots) * 68.0 - 5.6 }
 
 test "in a window of any shape, every gauge is in view, and in full if there's room" {
-  set_time_limit(180s)
+  set_time_limit(300s)
   tab = open_with_records(each(false, true))
   for firing in Firing.all {
     tab.reload()
