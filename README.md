@@ -7,8 +7,9 @@ still glowing behind a wall of loose bricks. A gloved hand wanders across the wa
 Low gaps draw cold air in and high gaps let heat out, which cools the pots between them. Once a pot
 is uncovered and down to 200°, the same press lifts it out: whole, crazed or cracked. Dots show
 where the hand is going. The brick beneath it is outlined in yellow if pulling it would risk a pot,
-and in red if other bricks would fall. There are five firings, and the browser keeps your best at
-each.
+and in red if other bricks would fall. When a pot cools too fast, a dashed violet outline may mark a
+gap where the same press puts the brick back. There are five firings, and the browser keeps your
+best at each.
 
 It's written in Stet, whose pages are experimental. It has been tried only in Chromium.
 
@@ -37,6 +38,29 @@ The brief, SPEC.md, is loose, so the numbers here are this game's own choices.
 - Not every game has to be winnable. The hand wanders at random, and doesn't always reach the right
   bricks in time. That luck is part of the game.
 
+**Putting a brick back**
+
+- Up to three bricks can be put back in an unloading, at no cost in coins or stars. Each goes into
+  its own gap, and is then a standing brick like any other. No pot mends. A fallen brick is broken:
+  its gap is never filled, and it stays fallen even when a brick goes back beneath its place.
+- A gap helps if its brick was removed and would have support, and closing it would bring less air
+  to some pot that's cooling too fast, and would leave none both over its limit and with more air
+  than it has now. Only uncracked pots inside the kiln count.
+- Of the gaps that help, the one whose brick was pulled last is marked, wherever the hand is. There's
+  no mark once all three are spent, or the game has ended.
+- A press over the marked gap puts its brick back, unless a pot that's ready to lift is beneath the
+  hand, which comes first. The gap is tinted while a press would fill it.
+- Once a press has pulled a brick or put it back, no press can reverse that until the hand has left
+  that brick's place. Meanwhile neither the button nor an outline offers it, but a marked gap keeps
+  its mark.
+- The hand keeps to the stops that its dots show. Each new stop is the middle of the marked gap,
+  unless that's already among the stops ahead. The one that it's leaving isn't ahead of it. It may
+  come too late.
+- The brick flies back from the stack, and the last one on the stack takes its place there.
+- The number left is in view wherever the count of bricks is, and the results say how many were
+  used, if any. A screen reader is told when a gap comes to be marked, when none is any longer, and
+  when a brick has gone back. It isn't told where the hand is.
+
 **The controls, the panel and the sound**
 
 - The pause button stays where it is during a pause, and carries on when it's pressed again. Start
@@ -51,6 +75,7 @@ The brief, SPEC.md, is loose, so the numbers here are this game's own choices.
   are shown in full if they all fit. Otherwise they lose their line of words, and then their names,
   and the kiln gives up no room to them. Before a game it's the five firings with their stars, how
   to play and the start button. The longer rules are below those, and their heading stays in view.
+- The notch on a gauge is the pot's limit, and shows even when the bar has passed it.
 - Whenever the browser has the sound suspended, each finished tap, click or key press asks for it to
   resume. A refusal does nothing to the game, and the sounds that are missed aren't played later.
   Mute silences everything, even a sound that has begun.
@@ -62,9 +87,8 @@ The proofs are of the calls that return, and none says what's drawn.
 **The wall**
 
 - No brick stands without support, and none has fallen that still has any. A brick rests on just
-  those that it overlaps in the course below. Only a pull changes the wall, and time never does. A
-  brick that has gone never comes back. That a new door is soundly laid is checked each time that
-  one is built.
+  those that it overlaps in the course below. Only a press changes the wall, and time never does.
+  That a new door is soundly laid is checked each time that one is built.
 - Every brick is counted just once, as standing, removed or fallen, and a pull neither adds nor
   loses one.
 - During a game, a press removes the standing brick that covers the hand's place, and no other.
