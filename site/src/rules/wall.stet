@@ -44,10 +44,6 @@ pub type Wall { pub readonly bricks: List<Brick> }
   claim every brick in @bricks {
     if brick.fate == :standing { is_supported(brick.slot, @bricks) }
   }
-  // No brick lies on the ground while something could still hold it up.
-  claim every brick in @bricks {
-    if brick.fate == :fallen { not is_supported(brick.slot, @bricks) }
-  }
   // The bricks are listed from the floor up.
   claim every later in 0..@bricks.size {
     every earlier in 0..later { @bricks[earlier].slot.course <= @bricks[later].slot.course }
@@ -104,6 +100,11 @@ pub fn Wall.pull(edit self, pulled: Int) {
         and was.slot.course > @bricks[pulled].slot.course)
   }
 
+  // A brick falls only when it loses its support.
+  claim every i, was in old @bricks {
+    if was.fate == :standing and @bricks[i].fate == :fallen { not is_supported(was.slot, @bricks) }
+  }
+
   @bricks[pulled].fate = :removed
 
   // One pass is enough, since a brick's supports come before it in the list.
@@ -120,6 +121,35 @@ pub fn Wall.without(self, pulled: Int) -> Wall {
 
   var wall = copy self
   wall.pull(pulled)
+  wall
+}
+
+// A fallen brick is broken, so only one that was removed can go back.
+pub fn Wall.can_put_back(self, gap: Int) -> Bool {
+  0 <= gap < @bricks.size
+    and @bricks[gap].fate == :removed
+    and is_supported(@bricks[gap].slot, @bricks)
+}
+
+pub fn Wall.put_back(edit self, gap: Int) {
+  require @can_put_back(gap)
+  claim (old @bricks)[gap].fate == :removed and is_supported(@bricks[gap].slot, old @bricks)
+
+  // It stands in its own place again. No other brick comes down, or gets up from the ground.
+  claim @bricks.size == old @bricks.size
+  claim every i, was in old @bricks {
+    @bricks[i] == if i == gap { Brick { slot: was.slot, fate: :standing } } else { was }
+  }
+
+  @bricks[gap].fate = :standing
+}
+
+// The wall as it would be with a brick put back.
+pub fn Wall.with_back(self, gap: Int) -> Wall {
+  require @can_put_back(gap)
+
+  var wall = copy self
+  wall.put_back(gap)
   wall
 }
 

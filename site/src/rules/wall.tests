@@ -54,6 +54,30 @@ test "nothing falls if the wall is taken down from the top" {
   expect wall.tally() == Tally { standing: 0, removed: 67, fallen: 0 }
 }
 
+test "only a removed brick with support can go back" {
+  wall = wall_without([(1, 5), (0, 4), (0, 6), (2, 0)])
+  places = [(0, 4), (2, 0), (1, 5), (3, 0), (5, 5)]
+  expect places.map(((course, x)) => wall.can_put_back(brick_at(wall, course, x)))
+    == [true, true, false, false, false]
+  expect wall.with_back(brick_at(wall, 0, 4)).can_put_back(brick_at(wall, 1, 5))
+}
+
+test "a fallen brick stays fallen when one goes back beneath it, and its gap can't be filled" {
+  var wall = wall_without([(2, 0)])
+  wall.put_back(brick_at(wall, 2, 0))
+  expect wall.tally() == Tally { standing: 66, removed: 0, fallen: 1 }
+  expect not wall.can_put_back(brick_at(wall, 3, 0))
+}
+
+test "a brick that was put back gives support, and can fall" {
+  var wall = wall_without([(1, 5)])
+  wall.put_back(brick_at(wall, 1, 5))
+  wall.pull(brick_at(wall, 1, 3))
+  expect wall.tally().fallen == 0
+  for x in [4, 6] { wall.pull(brick_at(wall, 0, x)) }
+  expect wall.fallen_since(Wall()) == [brick_at(wall, 1, 5), brick_at(wall, 2, 4)]
+}
+
 // A slow model, which looks for a path of unpulled bricks down to the floor, half brick by half
 // brick.
 fn reaches_floor(slot: Slot, unpulled: [Slot]) -> Bool {
@@ -76,6 +100,31 @@ test "a brick stands just when it has a path to the floor" (choices: List<u8>) {
   for brick in wall.bricks {
     if brick.fate != :removed {
       expect (brick.fate == :standing) == reaches_floor(brick.slot, unpulled)
+    }
+  }
+}
+
+test "with bricks going back too, one falls just when it loses its last path to the floor" (
+  choices: List<u8>,
+) {
+  var wall = Wall()
+  for choice in choices {
+    // Keeping to the lowest three courses makes it likely that a brick is chosen again.
+    chosen: Int = choice % 19
+    was = copy wall.bricks
+    if wall.is_standing(chosen) {
+      wall.pull(chosen)
+    } else if wall.can_put_back(chosen) {
+      wall.put_back(chosen)
+    }
+
+    standing = wall.bricks.filter(it => it.fate == :standing).map(it => it.slot)
+    for i, brick in wall.bricks {
+      if was[i].fate == :fallen {
+        expect brick.fate == :fallen
+      } else if brick.fate != :removed {
+        expect (brick.fate == :standing) == reaches_floor(brick.slot, standing)
+      }
     }
   }
 }
