@@ -1,3 +1,4 @@
+import ./firings { Firing }
 import ./kiln { Kiln }
 import ./wall { Wall }
 
@@ -16,6 +17,22 @@ pub fn wall_without(places: [(Int, Int)]) -> Wall {
 
 pub fn pull_all(edit kiln: Kiln, places: [(Int, Int)]) {
   for (course, x) in places { kiln.pull(brick_at(kiln.wall, course, x)) }
+}
+
+// The index of a brick by its course and its place from the left, both counted from 1.
+pub fn nth_brick(course: Int, nth: Int) -> Int { brick_at(Wall(), course - 1, max(0, course - 9)) + nth - 1 }
+
+// A new kiln, less the bricks at each (course, nth).
+pub fn kiln_without(firing: Firing, bricks: [(Int, Int)]) -> Kiln {
+  var kiln = Kiln(firing)
+  for (course, nth) in bricks { kiln.pull(nth_brick(course, nth)) }
+  kiln
+}
+
+// How many bricks are standing, removed and fallen.
+pub fn counts(kiln: Kiln) -> (Int, Int, Int) {
+  tally = kiln.wall.tally()
+  (tally.standing, tally.removed, tally.fallen)
 }
 
 pub fn pass_minutes(edit kiln: Kiln, minutes: Int) {

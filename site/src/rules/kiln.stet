@@ -3,10 +3,13 @@ import ./draft { Draft, draft_through }
 import ./firings { Firing, Piece }
 import ./geometry { area_of }
 import ./pot { Exposure, Pot, is_too_fast, pace, ticks_per_minute }
-import ./wall { Slot, Wall }
+import ./wall { Slot, Wall, is_supported }
 
 // This many fallen bricks block the doorway, which ends the unloading.
 pub const collapse_at = 10
+
+// This many bricks can be put back in an unloading.
+pub const most_put_back = 3
 
 pub type Ending = emptied | market | collapse
 
@@ -23,6 +26,9 @@ pub type Kiln {
   pub readonly wall: Wall,
   pub readonly wares: List<Ware>,
   pub readonly ticks_left: Int,
+  // Every pull so far, in order. A brick that went back and was pulled again is here twice.
+  pub readonly pulls: List<Int> = [],
+  pub readonly bricks_put_back: Int = 0,
   // These follow from the wall. They're kept because they change seldom and are read often.
   pub readonly draft: Draft,
   exposures: List<Exposure>,
@@ -32,6 +38,10 @@ pub type Kiln {
   }
   // Each pot is as thick as its label says.
   claim every ware in @wares { ware.pot.thickness == ware.piece.thickness }
+  // No more than three bricks go back, and none leaves the stack without being counted.
+  claim 0 <= @bricks_put_back <= 3
+  claim @wall.bricks.count(brick => brick.fate == :removed) == @pulls.size - @bricks_put_back
+  claim every i, brick in @wall.bricks { brick.fate != :removed or @pulls.has(i) }
   // What's kept is never out of date, and each exposure is that of its own pot's place.
   claim identical(@draft, draft_through(@wall))
   claim @exposures.size == @wares.size
@@ -45,6 +55,7 @@ pub fn Kiln.new(firing: Firing) -> Kiln {
   }
 
   claim every brick in result.wall.bricks { brick.fate == :standing }
+  claim result.put_backs_left() == 3
 
   wall = Wall()
   draft = draft_through(wall)
@@ -113,10 +124,98 @@ pub fn Kiln.pull(edit self, brick: Int) {
   claim @wall == old @wall.without(brick)
   claim @firing == old @firing and @ticks_left == old @ticks_left
 
+  claim @pulls == old @pulls + [brick] and @bricks_put_back == old @bricks_put_back
+
   // A falling brick never touches a pot.
   claim @wares == old @wares
 
   @wall.pull(brick)
+  @pulls.push(brick)
+  @draft = draft_through(@wall)
+  @exposures = exposures_in(@draft, @wares)
+}
+
+pub fn Kiln.put_backs_left(self) -> Int { most_put_back - @bricks_put_back }
+
+// The air that reaches a pot through a wall, and whether that's more than the pot can bear.
+spec fn air_on(ware: Ware, wall: Wall) -> Exposure {
+  draft_through(wall).exposure(ware.piece.area())
+}
+
+spec fn is_over_limit(ware: Ware, wall: Wall) -> Bool {
+  is_too_fast(ware.piece.thickness, ware.pot.loss(air_on(ware, wall)))
+}
+
+spec fn is_at_stake(ware: Ware) -> Bool { not ware.is_out and ware.pot.condition != :cracked }
+
+// Whether closing this gap would ease a pot that's cooling too fast, and shock none.
+fn Kiln.would_help(self, gap: Int) -> Bool {
+  claim result
+    == (0 <= gap < @wall.bricks.size
+      and @wall.bricks[gap].fate == :removed
+      and is_supported(@wall.bricks[gap].slot, @wall.bricks)
+      and any ware in @wares {
+        is_at_stake(ware)
+          and is_over_limit(ware, @wall)
+          and air_on(ware, @wall.with_back(gap)) < air_on(ware, @wall)
+      }
+      and not any ware in @wares {
+        is_at_stake(ware)
+          and is_over_limit(ware, @wall.with_back(gap))
+          and air_on(ware, @wall.with_back(gap)) > air_on(ware, @wall)
+      })
+
+  if not @wall.can_put_back(gap) { return false }
+  var eases_a_pot = false
+  for i, then in exposures_in(draft_through(@wall.with_back(gap)), @wares) {
+    if not @wares[i].can_be_harmed() { continue }
+    pot = @wares[i].pot
+    if then > @exposures[i] and pace(pot.thickness, pot.loss(then)) > 100 { return false }
+    if then < @exposures[i] and @pace(i) > 100 { eases_a_pot = true }
+  }
+
+  eases_a_pot
+}
+
+// The one gap whose brick may be put back now.
+pub fn Kiln.marked_gap(self) -> Int? {
+  claim (result is none)
+    == (@bricks_put_back == 3
+      or @ending() is not none
+      or every gap in 0..@wall.bricks.size { not @would_help(gap) })
+
+  // It helps, and no gap whose brick was pulled since does.
+  claim if result is some(gap) {
+    @would_help(gap) and any at in 0..@pulls.size {
+      @pulls[at] == gap and every later in at + 1..@pulls.size { not @would_help(@pulls[later]) }
+    }
+  }
+
+  if @put_backs_left() == 0 or @ending() is not none { return none }
+
+  // Trying a gap means working out a whole draft, and most of the time no pot needs it.
+  for i, ware in @wares {
+    if ware.can_be_harmed() and @pace(i) > 100 { return @pulls.last_where(gap => @would_help(gap)) }
+  }
+
+  none
+}
+
+pub fn Kiln.put_back(edit self, gap: Int) {
+  proved require @marked_gap() == some(gap)
+  claim @wall == old @wall.with_back(gap) and @bricks_put_back == old @bricks_put_back + 1
+  claim @wares == old @wares and @pulls == old @pulls
+  claim @firing == old @firing and @ticks_left == old @ticks_left
+
+  // It takes no uncracked pot over its limit, and brings no more air to one that stays over it.
+  claim every ware in @wares {
+    if is_at_stake(ware) and is_over_limit(ware, @wall) {
+      is_over_limit(ware, old @wall) and air_on(ware, @wall) <= air_on(ware, old @wall)
+    }
+  }
+
+  @wall.put_back(gap)
+  @bricks_put_back += 1
   @draft = draft_through(@wall)
   @exposures = exposures_in(@draft, @wares)
 }

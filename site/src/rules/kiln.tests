@@ -1,4 +1,6 @@
-import ./helpers { brick_at, lower_to, pass_minutes, pull_all }
+import random
+import ./helpers { brick_at, counts, kiln_without, lower_to, nth_brick, pass_minutes, pull_all }
+import ./sale { sell }
 
 test "a kiln that's left shut is still too hot at market time, but nothing is harmed" {
   firing = each(Firing.all)
@@ -111,5 +113,164 @@ test "a pot is behind just the bricks that cover some part of its place" {
       is_across = brick.slot.left < left + form.width and left < brick.slot.right
       expect ware.is_behind(brick.slot) == (is_level and is_across)
     }
+  }
+}
+
+fn put_back_marked(edit kiln: Kiln) {
+  gap = kiln.marked_gap() else panic("no gap is marked")
+  kiln.put_back(gap)
+}
+
+// The pace that a pot would have with this gap closed, whether or not it's marked.
+fn pace_if_closed(kiln: Kiln, index: Int, gap: Int) -> Int {
+  Ware { pot, piece, .. } = kiln.wares[index]
+  pace(pot.thickness, pot.loss(draft_through(kiln.wall.with_back(gap)).exposure(piece.area())))
+}
+
+test "a gap is marked once a pot cools too fast, until that pot has cracked" {
+  crock = 0
+  expect kiln_without(:top_heavy, [(11, 1)]).marked_gap() is none
+  var kiln = kiln_without(:top_heavy, [(11, 1), (1, 3)])
+  expect kiln.pace(crock) == 219
+  for tick in 1..=60 {
+    expect kiln.marked_gap() == nth_brick(1, 3)
+    kiln.tick()
+    expect kiln.wares[crock].pot.condition
+      == if tick < 31 { :whole } else if tick < 60 { :crazed } else { :cracked }
+  }
+
+  expect kiln.pace(crock) > 100 and kiln.marked_gap() is none
+}
+
+test "a brick that's put back in time saves the pot, whose strain then drains as usual" {
+  crock = 0
+  var kiln = kiln_without(:top_heavy, [(11, 1), (1, 3)])
+  pass_minutes(edit kiln, 2)
+  put_back_marked(edit kiln)
+  expect counts(kiln) == (66, 1, 0) and kiln.put_backs_left() == 2 and kiln.marked_gap() is none
+  expect kiln.pace(crock) == 32
+  for _ in 0..40 {
+    expect kiln.wares[crock].pot.is_warning()
+    kiln.tick()
+  }
+
+  expect not kiln.wares[crock].pot.is_warning()
+  pass_minutes(edit kiln, 134)
+  expect kiln.wares[crock].pot.condition == :whole
+}
+
+test "a brick that's put back late leaves the pot crazed, but it never cracks" {
+  var kiln = kiln_without(:top_heavy, [(11, 1), (1, 3)])
+  pass_minutes(edit kiln, 4)
+  put_back_marked(edit kiln)
+  pass_minutes(edit kiln, 136)
+  expect kiln.wares[0].pot.condition == :crazed
+}
+
+test "nothing is marked once three bricks have gone back" {
+  var kiln = kiln_without(:top_heavy, [(11, 1)])
+  for left in [3, 2, 1] {
+    kiln.pull(nth_brick(1, 3))
+    expect kiln.put_backs_left() == left
+    put_back_marked(edit kiln)
+  }
+
+  kiln.pull(nth_brick(1, 3))
+  expect kiln.pace(0) == 219 and kiln.put_backs_left() == 0 and kiln.marked_gap() is none
+}
+
+test "of the gaps that help, the one that was pulled last is marked" {
+  crock = 4
+  var kiln = kiln_without(:kitchen_ware, [(3, 2), (8, 4), (2, 4)])
+  expect kiln.pace(crock) == 132 and pace_if_closed(kiln, crock, nth_brick(2, 4)) == 153
+  expect kiln.pulls.map(gap => kiln.would_help(gap)) == [true, true, false]
+  expect kiln.marked_gap() == nth_brick(8, 4)
+  expect kiln_without(:kitchen_ware, [(8, 4), (3, 2), (2, 4)]).marked_gap() == nth_brick(3, 2)
+  put_back_marked(edit kiln)
+  expect kiln.pace(crock) == 91
+}
+
+test "a gap isn't marked if closing it would save two pots at the cost of a third" {
+  (vase, urn, crock) = (1, 3, 5)
+  var kiln = kiln_without(:great_fair, [(2, 4), (5, 2), (10, 4)])
+  expect [vase, urn, crock].map(i => kiln.pace(i)) == [176, 198, 32]
+  expect [vase, urn].all(i => pace_if_closed(kiln, i, nth_brick(10, 4)) <= 100)
+  expect pace_if_closed(kiln, crock, nth_brick(10, 4)) == 121
+  expect kiln.marked_gap() == nth_brick(5, 2)
+  put_back_marked(edit kiln)
+  expect [vase, urn].map(i => kiln.pace(i)) == [173, 184]
+}
+
+test "a gap isn't marked if it has no support, or closing it would take a pot just over its limit" {
+  (crock, vase) = (0, 1)
+  kiln = kiln_without(:top_heavy, [(10, 5), (6, 1), (5, 1)])
+  expect kiln.pace(vase) == 148 and kiln.pace(crock) == 99
+  expect pace_if_closed(kiln, crock, nth_brick(5, 1)) == 105
+  expect not kiln.wall.can_put_back(nth_brick(6, 1))
+  expect kiln.marked_gap() == nth_brick(10, 5)
+}
+
+test "a brick that fell stays on the ground when its support goes back, and still costs two coins" {
+  teapot = 2
+  var kiln = kiln_without(:first_light, [(8, 3), (6, 5), (1, 6)])
+  expect counts(kiln) == (63, 3, 1) and kiln.pace(teapot) == 119
+  expect kiln.marked_gap() == nth_brick(1, 6)
+  put_back_marked(edit kiln)
+  expect counts(kiln) == (64, 2, 1) and kiln.pace(teapot) == 88
+  expect kiln.wall.bricks[nth_brick(2, 7)].fate == :fallen and sell(kiln).breakage == 2
+}
+
+test "nothing is marked once the game has ended" {
+  var kiln = kiln_without(:top_heavy, [(11, 1), (1, 3)])
+  kiln.ticks_left = 1
+  expect kiln.marked_gap() is not none
+  kiln.tick()
+  expect kiln.pace(0) > 100 and kiln.marked_gap() is none
+}
+
+// A slow model of the mark, which tries every gap, and uses nothing that the kiln keeps.
+// `pulled_at` has the turn on which each brick was last pulled.
+fn modeled_mark(kiln: Kiln, pulled_at: [Int]) -> Int? {
+  bricks = kiln.wall.bricks
+  pots = kiln.wares.filter(it => not it.is_out and it.pot.condition != :cracked)
+  now = draft_through(kiln.wall)
+  var helping = List<Int>()
+  for gap, brick in bricks {
+    is_held = brick.slot.course == 0
+      or bricks.any(lower => lower.fate == :standing and brick.slot.rests_on(lower.slot))
+    if brick.fate != :removed or not is_held { continue }
+    closed = draft_through(kiln.wall.with_back(gap))
+    var eased = 0, worsened = 0
+    for Ware { pot, piece, .. } in pots {
+      (air, air_then) = (now.exposure(piece.area()), closed.exposure(piece.area()))
+      if pot.loss(air) * pot.thickness > 12_000 and air_then < air { eased += 1 }
+      if pot.loss(air_then) * pot.thickness > 12_000 and air_then > air { worsened += 1 }
+    }
+
+    if eased > 0 and worsened == 0 { helping.push(gap) }
+  }
+
+  helping.max_by(gap => pulled_at[gap])
+}
+
+test "the mark is that of a slow model, as the wall and the pots change" (
+  firing: Firing,
+  seed: u32,
+) {
+  var kiln = Kiln(firing), rng = random.new(seed), pulled_at = List.filled(67, 0), spent = 0
+  for turn in 1..=30 {
+    brick = rng.below(67)
+    if kiln.marked_gap() is some(gap) and rng.below(4) == 0 {
+      kiln.put_back(gap)
+      spent += 1
+    } else if kiln.wall.is_standing(brick) and rng.below(3) > 0 {
+      kiln.pull(brick)
+      pulled_at[brick] = turn
+    } else {
+      pass_minutes(edit kiln, rng.below(4))
+    }
+
+    is_allowed = spent < 3 and kiln.ending() is none
+    expect kiln.marked_gap() == if is_allowed { modeled_mark(kiln, pulled_at) } else { none }
   }
 }
