@@ -12,7 +12,7 @@ pub fn Journal.seconds_since(self, entry: Entry) -> F64 { (@now_ms - entry.ms) /
 
 pub fn Journal.seconds_since_press(self) -> F64? {
   press = try @entries.last_where(entry => {
-    entry.event is :pulled(_) | :lifted(_) | :too_hot(_) | :hemmed_in(_) | :missed
+    entry.event is :pulled(_) | :put_back(_) | :lifted(_) | :too_hot(_) | :hemmed_in(_) | :missed
   })
 
   @seconds_since(press)

@@ -77,6 +77,12 @@ pub fn play(event: Event) {
       hiss(700.0 + F64(brick) * 9.0, 0.5, 0.16)
       tone(190.0, 0.16, 0.09, delay: 0.55)
     }
+    // It scrapes off the stack, and knocks home as it reaches the wall.
+    :put_back(brick) => {
+      hiss(450.0, 0.35, 0.12)
+      hiss(700.0 + F64(brick) * 9.0, 0.5, 0.1, delay: 0.55)
+      tone(140.0, 0.25, 0.14, delay: 0.58)
+    }
     :fell(brick) => {
       delay = 0.25 + F64(brick) * 0.008
       hiss(260.0, 0.8, 0.3, delay: delay)

@@ -69,7 +69,7 @@ fn would_press_hastily(game: Game) -> Bool {
   match game.target() {
     :brick(_) => game.forecast().falling.is_empty()
     :pot(index) => game.kiln.can_lift(index)
-    :nothing => false
+    :gap(_) | :nothing => false
   }
 }
 

@@ -34,6 +34,7 @@ pub fn press_label(kiln: Kiln, target: Target, forecast: Forecast) -> Text {
     :brick(_) if forecast.shocked.size > 0 =>
       "Pull, and risk {forecast.shocked.size.with_noun("pot", "pots")}"
     :brick(_) => "Pull the brick"
+    :gap(_) => "Put the brick back"
     :pot(index) if kiln.can_lift(index) => "Lift out the {kiln.wares[index].piece.form.name}"
     :pot(_) | :nothing => "Wait for the hand"
   }

@@ -9,13 +9,15 @@ import ./wall { Slot }
 const tick_ms = 1000.0 / F64(ticks_per_minute)
 const first_stop = Point { x: 5.0, y: 10.5 }
 
-// What is beneath the hand. A brick hides any pot that's behind it.
-pub type Target = brick(Int) | pot(Int) | nothing
+// What a press would act on. A brick hides any pot that's behind it, and only the marked gap
+// counts.
+pub type Target = brick(Int) | gap(Int) | pot(Int) | nothing
 
 // Something that the player should see or hear.
 pub type Event =
   | pulled(brick: Int)
   | fell(brick: Int)
+  | put_back(brick: Int)
   | lifted(ware: Int)
   | too_hot(ware: Int)
   | hemmed_in(ware: Int)
@@ -25,7 +27,13 @@ pub type Event =
   | harmed(ware: Int, condition: Condition)
   | cooled(ware: Int)
 
-pub type Game { pub readonly kiln: Kiln, pub readonly hand: Hand, unspent_ms: F64 = 0.0 }
+pub type Game {
+  pub readonly kiln: Kiln,
+  pub readonly hand: Hand,
+  unspent_ms: F64 = 0.0,
+  // The place where a press has pulled a brick or put it back, until the hand leaves it.
+  just_worked: Slot? = none,
+}
   // No time is saved up, to be spent in a rush later.
   claim if @unspent_ms >= 100.0 { @kiln.ending() is not none }
 
@@ -68,7 +76,10 @@ spec fn is_over(piece: Piece, place: Point) -> Bool {
     and F64(piece.shelf.course) <= place.y < F64(piece.shelf.course) + F64(piece.form.height)
 }
 
-pub fn Game.target(self) -> Target {
+// The brick or the pot that's beneath the hand.
+fn Game.beneath_hand(self) -> Target {
+  claim result is not :gap(_)
+
   spec bricks = @kiln.wall.bricks
   claim if result is :brick(i) {
     @kiln.wall.is_standing(i) and is_beneath(bricks[i].slot, @hand.position())
@@ -95,6 +106,35 @@ pub fn Game.target(self) -> Target {
   if ware is some(index) { :pot(index) } else { :nothing }
 }
 
+pub fn Game.target(self) -> Target {
+  spec beneath = @beneath_hand()
+  spec is_fresh = @just_worked is none
+  spec comes_first = beneath is :brick(_) or (beneath is :pot(i) and @kiln.can_lift(i))
+  claim if is_fresh
+      and not comes_first
+      and @kiln.marked_gap() is some(gap)
+      and is_beneath(@kiln.wall.bricks[gap].slot, @hand.position()) {
+    result == :gap(gap)
+  } else if not is_fresh and beneath is :brick(_) {
+    result == :nothing
+  } else {
+    result == beneath
+  }
+
+  found = @beneath_hand()
+  match found {
+    :brick(_) => if @just_worked is none { found } else { :nothing }
+    :pot(index) if @kiln.can_lift(index) => found
+    else => if @gap_in_reach() is some(gap) { :gap(gap) } else { found }
+  }
+}
+
+fn Game.gap_in_reach(self) -> Int? {
+  if @just_worked is not none { return none }
+  gap = try @kiln.marked_gap()
+  if area_of(@kiln.wall.bricks[gap].slot).has(@hand.position()) { gap } else { none }
+}
+
 // What a press would do to the wall and the pots.
 pub fn Game.forecast(self) -> Forecast {
   claim if @target() is :brick(i) {
@@ -111,11 +151,12 @@ pub fn Game.forecast(self) -> Forecast {
 }
 
 pub fn Game.press(edit self) -> List<Event> {
-  // A press removes the brick beneath the hand, and no other.
+  // A press removes the brick beneath the hand or puts it back, and no other.
   claim every i in 0..@kiln.wall.bricks.size {
     is_pulled = old @kiln.ending() is none and old @target() == :brick(i)
+    is_put_back = old @target() == :gap(i)
     (@kiln.wall.bricks[i].fate == :removed)
-      == (is_pulled or (old @kiln).wall.bricks[i].fate == :removed)
+      == (is_pulled or ((old @kiln).wall.bricks[i].fate == :removed and not is_put_back))
   }
 
   claim @kiln.wall.bricks.size == old @kiln.wall.bricks.size
@@ -125,9 +166,23 @@ pub fn Game.press(edit self) -> List<Event> {
   claim @kiln.wall
     == if was.kiln.ending() is none and was.target() is :brick(i) {
       was.kiln.wall.without(i)
+    } else if was.kiln.ending() is none and was.target() is :gap(i) {
+      was.kiln.wall.with_back(i)
     } else {
       was.kiln.wall
     }
+
+  claim @kiln.bricks_put_back
+    == was.kiln.bricks_put_back + if was.target() is :gap(_) { 1 } else { 0 }
+
+  // A double tap can't undo itself: once a press has changed the wall, no other does so until the
+  // hand has left that place.
+  claim if was.just_worked is not none { @kiln.wall == was.kiln.wall }
+  claim if @kiln.wall == was.kiln.wall {
+    @just_worked == was.just_worked
+  } else {
+    @just_worked is some(slot) and is_beneath(slot, @hand.position())
+  }
 
   // It lifts the pot beneath the hand if that's ready, and no other. It harms none, and takes no
   // time.
@@ -144,7 +199,13 @@ pub fn Game.press(edit self) -> List<Event> {
     :brick(index) => {
       before = copy @kiln.wall
       @kiln.pull(index)
+      @just_worked = before.bricks[index].slot
       [Event.pulled(index)] + @kiln.wall.fallen_since(before).map(fallen => Event.fell(fallen))
+    }
+    :gap(index) => {
+      @kiln.put_back(index)
+      @just_worked = @kiln.wall.bricks[index].slot
+      [:put_back(index)]
     }
     :pot(index) if @kiln.can_lift(index) => {
       @kiln.lift(index)
@@ -156,20 +217,33 @@ pub fn Game.press(edit self) -> List<Event> {
   }
 }
 
+spec fn still_beneath(worked: Slot?, place: Point) -> Slot? {
+  if worked is some(slot) and is_beneath(slot, place) { worked } else { none }
+}
+
 // Moves the hand and leaves the kiln as it is, for before the clock starts.
 pub fn Game.wander(edit self, ms: F64) {
   claim identical(@kiln, old @kiln)
+  claim @just_worked == still_beneath(old @just_worked, @hand.position())
 
   @hand.advance(ms)
-  if @hand.is_restless() { @hand.move_on(lures_in(@kiln)) }
+  if @hand.is_restless() {
+    marked = @kiln.marked_gap().map(gap => area_of(@kiln.wall.bricks[gap].slot).middle())
+    @hand.move_on(lures_in(@kiln), marked)
+  }
+
+  if @just_worked is some(slot) and not area_of(slot).has(@hand.position()) { @just_worked = none }
 }
 
 // Whether a frame took no more than a tenth of a second.
 pub spec fn is_brief(ms: F64) -> Bool { not (ms > 100.0) }
 
 pub fn Game.advance(edit self, ms: F64) -> List<Event> {
-  claim @kiln.wall == old @kiln.wall
+  claim @kiln.wall == old @kiln.wall and @kiln.bricks_put_back == old @kiln.bricks_put_back
   claim if old @kiln.ending() is not none { identical(@kiln, old @kiln) }
+  claim if old @kiln.ending() is none {
+    @just_worked == still_beneath(old @just_worked, @hand.position())
+  }
 
   // A frame of up to a tenth of a second is at most two ticks. So any pot that it harms had been
   // warning for all but the last tick of its three seconds when the frame before was drawn.

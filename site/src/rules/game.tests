@@ -1,4 +1,4 @@
-import ./helpers { brick_at, lower_to, pass_minutes, pull_all }
+import ./helpers { brick_at, counts, kiln_without, lower_to, nth_brick, pass_minutes, pull_all }
 
 fn game_at(kiln: Kiln, x: F64, y: F64) -> Game { Game { kiln, hand: Hand(Point { x, y }, 0, []) } }
 
@@ -81,7 +81,103 @@ test "the hand comes to rest at each stop of its route in turn" (seed: u32) {
 test "the hand hovers over the hot pots when every brick has gone" {
   var kiln = Kiln(:first_light)
   lower_to(edit kiln, 0)
+
+  // At first one of them cools too fast, and the hand would make for the marked gap.
+  while kiln.marked_gap() is not none { kiln.tick() }
+  expect kiln.wares.any(ware => not ware.pot.is_cool())
   var game = game_at(kiln, 3.0, 3.0)
   for _ in 0..50 { game.wander(100.0) }
   expect game.hand.route.all(stop => kiln.wares.any(ware => ware.piece.area().has(stop)))
+}
+
+fn middle_of(brick: Int) -> Point { area_of(Kiln(:first_light).wall.bricks[brick].slot).middle() }
+
+// Takes the hand off the door, and brings it afresh to a brick's place.
+fn bring_hand(edit game: Game, brick: Int) {
+  for place in [Point { x: -1.0, y: -1.0 }, middle_of(brick)] {
+    game.hand = Hand(place, 0, [])
+    game.wander(0.0)
+  }
+}
+
+fn press_at(edit game: Game, brick: Int) -> List<Event> {
+  bring_hand(edit game, brick)
+  game.press()
+}
+
+test "a press on the marked gap puts its brick back, three times and no more" {
+  (top, low) = (nth_brick(11, 1), nth_brick(1, 3))
+  var game = Game(:top_heavy, 1)
+  expect press_at(edit game, top) == [:pulled(top)] and press_at(edit game, top) == [:missed]
+  for _ in 0..3 {
+    expect press_at(edit game, low) == [:pulled(low)]
+    expect press_at(edit game, low) == [:put_back(low)] and counts(game.kiln) == (66, 1, 0)
+  }
+
+  expect press_at(edit game, low) == [:pulled(low)] and game.kiln.pace(0) == 219
+  expect press_at(edit game, low) == [:missed] and counts(game.kiln) == (65, 2, 0)
+}
+
+test "a press on a gap that helps, but isn't the marked one, puts nothing back" {
+  var game = game_at(kiln_without(:kitchen_ware, [(3, 2), (8, 4), (2, 4)]), 0.0, 0.0)
+  expect press_at(edit game, nth_brick(3, 2)) == [:hemmed_in(4)] and counts(game.kiln) == (64, 3, 0)
+
+  // The bowl is behind this one, but isn't ready.
+  expect press_at(edit game, nth_brick(8, 4)) == [:put_back(nth_brick(8, 4))]
+}
+
+test "a second press can't reverse the first until the hand has left the brick's place" {
+  low = nth_brick(1, 3)
+  var game = game_at(kiln_without(:top_heavy, [(11, 1)]), 0.0, 0.0)
+  expect press_at(edit game, low) == [:pulled(low)]
+  _ = game.advance(100.0)
+  expect game.kiln.marked_gap() == low and game.target() == :nothing and game.press() == [:missed]
+  expect press_at(edit game, low) == [:put_back(low)]
+
+  // Moving about within the place isn't leaving it.
+  game.hand = Hand(Point { x: 4.0, y: 0.99 }, 0, [])
+  _ = game.advance(100.0)
+  expect game.target() == :nothing and game.forecast().shocked.is_empty()
+  expect game.press() == [:missed] and counts(game.kiln) == (66, 1, 0)
+  expect press_at(edit game, low) == [:pulled(low)]
+}
+
+test "over the marked gap, a ready pot is lifted first, but only if it's beneath the hand" {
+  (bottle, gap) = (2, nth_brick(5, 3))
+  var kiln = kiln_without(:top_heavy, [(7, 4), (7, 3), (6, 4), (5, 4), (5, 3), (2, 3)])
+  while not kiln.can_lift(bottle) { kiln.tick() }
+  for (course, nth) in [(8, 2), (11, 4)] { kiln.pull(nth_brick(course, nth)) }
+  expect kiln.marked_gap() == gap
+
+  // The bottle is behind the right half of the gap.
+  var on_the_pot = game_at(kiln, 5.5, 4.5), beside_it = game_at(kiln, 4.5, 4.5)
+  expect on_the_pot.press() == [:lifted(bottle)] and on_the_pot.press() == [:put_back(gap)]
+  expect beside_it.press() == [:put_back(gap)] and not beside_it.kiln.can_lift(bottle)
+}
+
+// Lets the hand wander, with the clock stopped, until it has chosen a new stop.
+fn next_route(edit game: Game) -> List<Point> {
+  route = copy game.hand.route
+  while game.hand.route == route { game.wander(50.0) }
+  game.hand.route
+}
+
+test "the hand keeps to its dots, and then makes for the marked gap, every third stop" (seed: u32) {
+  gap = middle_of(nth_brick(1, 3))
+  var game = Game(:top_heavy, seed)
+  game.kiln = kiln_without(:top_heavy, [(11, 1), (1, 3)])
+  for _ in 0..7 {
+    ahead = copy game.hand.route[1..]
+    route = next_route(edit game)
+    expect route[..2] == ahead and (route[2] == gap) == not ahead.has(gap)
+  }
+}
+
+test "the hand wanders as before while no gap is marked" {
+  var game = Game(:top_heavy, 1)
+  game.kiln = kiln_without(:top_heavy, [(11, 1)])
+  stops = List.filled_by(5, _ => next_route(edit game)[2]).map(stop => (stop.x, stop.y))
+
+  // These are from before a brick could be put back.
+  expect stops == [(2.0, 9.5), (0.5, 7.5), (11.5, 7.5), (8.0, 3.5), (4.0, 1.5)]
 }

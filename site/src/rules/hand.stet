@@ -26,7 +26,11 @@ pub type Hand {
 
 pub fn Hand.new(start: Point, seed: Int, lures: [Lure]) -> Hand {
   var hand = Hand { route: [start], from: start, memory: [start], rng: random.new(seed) }
-  for _ in 1..stops_ahead { hand.add_stop(lures) }
+  for _ in 1..stops_ahead {
+    stop = hand.pick_stop(lures)
+    hand.add_stop(stop)
+  }
+
   hand
 }
 
@@ -42,15 +46,24 @@ pub fn Hand.advance(edit self, ms: F64) { @elapsed_ms += ms }
 // Whether the hand has reached its stop, and lingered there long enough.
 pub fn Hand.is_restless(self) -> Bool { @elapsed_ms >= @travel_ms() + linger_ms }
 
-pub fn Hand.move_on(edit self, lures: [Lure]) {
-  @add_stop(lures)
+// The new stop is `wanted`, unless that's already ahead. The stop that the hand is leaving isn't.
+pub fn Hand.move_on(edit self, lures: [Lure], wanted: Point?) {
+  // It keeps to the stops that it has shown.
+  claim @route.size == old @route.size
+  claim every i in 1..@route.size { identical(@route[i - 1], (old @route)[i]) }
+  claim if wanted is some(place) and not (old @route)[1..].has(place) {
+    identical(@route[@route.size - 1], place)
+  }
+
+  stop = if wanted is some(place) and not @route[1..].has(place) { place } else { @pick_stop(lures) }
+  @add_stop(stop)
   @elapsed_ms = max(0.0, @elapsed_ms - @travel_ms() - linger_ms)
   @from = @route.remove(0)
 }
 
 // The hand prefers places that are near, and those that it hasn't been to lately.
-fn Hand.add_stop(edit self, lures: [Lure]) {
-  claim @route.size == old @route.size + 1
+fn Hand.pick_stop(edit self, lures: [Lure]) -> Point {
+  claim identical(@route, old @route)
 
   last = @route[@route.size - 1]
   weights = lures.map(lure => {
@@ -58,7 +71,12 @@ fn Hand.add_stop(edit self, lures: [Lure]) {
     lure.appeal * freshness * freshness / (2.0 + last.distance_to(lure.place)).powi(2)
   })
 
-  stop = if @rng.weighted(weights) is some(chosen) { lures[chosen].place } else { last }
+  if @rng.weighted(weights) is some(chosen) { lures[chosen].place } else { last }
+}
+
+fn Hand.add_stop(edit self, stop: Point) {
+  claim @route.size == old @route.size + 1
+
   @route.push(stop)
   @memory.insert(0, stop)
   @memory.truncate(longest_memory)

@@ -9,7 +9,7 @@ fn wants_to_press(game: Game, style: Style) -> Bool {
   brick = match game.target() {
     :brick(index) => index
     :pot(index) => return game.kiln.can_lift(index)
-    :nothing => return false
+    :gap(_) | :nothing => return false
   }
 
   slot = game.kiln.wall.bricks[brick].slot
@@ -43,12 +43,12 @@ fn is_flawless(kiln: Kiln) -> Bool {
   kiln.wall.tally().fallen == 0 and kiln.wares.all(it => it.is_out and it.pot.condition == :whole)
 }
 
-fn flawless_of_ten(firing: Firing, style: Style) -> Int {
-  List.filled_by(10, seed => play(firing, style, seed)).count(is_flawless)
+fn flawless_of(games: Int, firing: Firing, style: Style) -> Int {
+  List.filled_by(games, seed => play(firing, style, seed)).count(is_flawless)
 }
 
 test "a player who heeds the forecast usually brings every pot out whole" {
-  expect flawless_of_ten(each(Firing.all), :careful) >= 7
+  expect flawless_of(10, each(Firing.all), :careful) >= 7
 }
 
 test "a player who heeds the forecast never harms a pot or drops a brick" (
@@ -61,8 +61,11 @@ test "a player who heeds the forecast never harms a pot or drops a brick" (
 
 test "working down from the top without a thought wins only the first firing" {
   firing = each(Firing.all)
-  wins = flawless_of_ten(firing, :top_down)
-  expect if firing == :first_light { wins >= 7 } else { wins <= 3 }
+
+  // Overslept is won about one time in seven, which ten games are too few to tell from three in
+  // ten.
+  wins = flawless_of(40, firing, :top_down)
+  expect if firing == :first_light { wins >= 28 } else { wins <= 12 }
 }
 
-test "pulling every brick never wins" { expect flawless_of_ten(each(Firing.all), :reckless) == 0 }
+test "pulling every brick never wins" { expect flawless_of(10, each(Firing.all), :reckless) == 0 }
