@@ -1,6 +1,5 @@
 // Everything that has left the kiln: the stacked bricks, the rubble and the pots on the bench.
 import browser
-import math { pi }
 import ../journal { Journal }
 import ../rules/geometry { Area, Point, area_of }
 import ../rules/kiln { Kiln, Ware }
@@ -8,23 +7,21 @@ import ../rules/pot { Condition }
 import ./masonry { draw_brick }
 import ./paint { draw_tag, ease, fill_box, fill_halo, fill_oval, mix, noise, rgb }
 import ./pottery { draw_pot }
+import ./stack { Pose, Stack }
 import ./wares { foot_of }
 
 const bench_top = -3.25
 const gravity = 34.0
 
-pub fn draw_foreground(pen: CanvasRenderingContext2D, kiln: Kiln, journal: Journal, dawn: F64) {
-  var stacked = 0
+pub fn draw_foreground(pen: CanvasRenderingContext2D, kiln: Kiln, journal: Journal, stack: Stack, dawn: F64) {
   for entry in journal.entries {
-    seconds = journal.seconds_since(entry)
-    match entry.event {
-      :pulled(brick) => {
-        draw_pulled(pen, area_of(kiln.wall.bricks[brick].slot), brick, stacked, seconds, dawn)
-        stacked += 1
-      }
-      :fell(brick) => draw_fallen(pen, area_of(kiln.wall.bricks[brick].slot), brick, seconds, dawn)
-      else => {}
-    }
+    :fell(brick) = entry.event else continue
+    draw_fallen(pen, area_of(kiln.wall.bricks[brick].slot), brick, journal.seconds_since(entry), dawn)
+  }
+
+  for toss in stack.stacked + stack.returning {
+    Pose { at, size, turn } = toss.pose(journal.now_ms)
+    draw_loose_brick(pen, at, area_of(kiln.wall.bricks[toss.brick].slot).width, size, turn, toss.brick, dawn)
   }
 
   draw_bench(pen)
@@ -51,33 +48,6 @@ fn draw_loose_brick(
   pen.scale(size, size)
   draw_brick(pen, Area { left: -width / 2.0, bottom: -0.5, width, height: 1.0 }, brick, dawn)
   pen.restore()
-}
-
-// A pulled brick is tossed onto one of two stacks, one on each side of the kiln.
-fn draw_pulled(
-  pen: CanvasRenderingContext2D,
-  from: Area,
-  brick: Int,
-  stacked: Int,
-  seconds: F64,
-  dawn: F64,
-) {
-  (column, row) = (F64(stacked / 2 % 3), F64(stacked / 6))
-  out = 7.6 + column * 1.02 + noise(stacked, 50) * 0.1
-  place = Point { x: if stacked % 2 == 0 { 6.0 - out } else { 6.0 + out }, y: row * 0.48 - 0.7 }
-  share = ease(seconds / 0.6)
-  at = from.middle().toward(place, share)
-  lift = (share * pi).sin()
-  size = mix(1.0, 0.5, share) + 0.25 * lift
-  draw_loose_brick(
-    pen,
-    Point { x: at.x, y: at.y + lift * 1.5 },
-    from.width,
-    size,
-    lift * 0.5,
-    brick,
-    dawn,
-  )
 }
 
 // A fallen brick drops to the ground, and breaks there in a puff of dust.

@@ -10,6 +10,7 @@ import ./foreground { draw_captions, draw_foreground }
 import ./glove { draw_aim, draw_glove, draw_route }
 import ./masonry { draw_body, draw_chamber, draw_wall, trace_door }
 import ./paint { ease, fill_halo, glow, glow_color, stroke }
+import ./stack { Stack }
 import ./wares {
   draw_chalk_marks, draw_hidden_pots, draw_pot_marks, draw_shelved_pots, draw_warnings,
 }
@@ -41,8 +42,9 @@ pub fn draw_scene(pen: CanvasRenderingContext2D, game: Game, forecast: Forecast,
   frame = aim_camera(pen)
   pen.clear_rect(frame.left - 1.0, frame.bottom - 1.0, frame.width + 2.0, frame.height + 2.0)
   dawn = dawn_at(game.kiln.minutes_left())
-  draw_doorway(pen, game.kiln, dawn, journal.now_ms)
-  draw_foreground(pen, game.kiln, journal, dawn)
+  stack = Stack(game.kiln.wall, journal)
+  draw_doorway(pen, game.kiln, stack, dawn, journal.now_ms)
+  draw_foreground(pen, game.kiln, journal, stack, dawn)
   draw_pot_marks(pen, game.kiln, forecast)
   if game.kiln.ending() is none { draw_hand(pen, game, forecast, journal) }
   draw_warnings(pen, game.kiln, journal.now_ms)
@@ -56,7 +58,7 @@ fn draw_hand(pen: CanvasRenderingContext2D, game: Game, forecast: Forecast, jour
   draw_glove(pen, game.hand.position(), grip)
 }
 
-fn draw_doorway(pen: CanvasRenderingContext2D, kiln: Kiln, dawn: F64, ms: F64) {
+fn draw_doorway(pen: CanvasRenderingContext2D, kiln: Kiln, stack: Stack, dawn: F64, ms: F64) {
   brightness =
     glow(F64(kiln.wares.filter(it => not it.is_out).map(it => it.pot.degrees()).max() else 0))
   fill_halo(pen, Point { x: 6.0, y: 4.0 }, 13.0, glow_color(brightness), 0.55 * brightness)
@@ -66,7 +68,7 @@ fn draw_doorway(pen: CanvasRenderingContext2D, kiln: Kiln, dawn: F64, ms: F64) {
   pen.clip()
   draw_chamber(pen, brightness)
   draw_shelved_pots(pen, kiln)
-  draw_wall(pen, kiln.wall, dawn)
+  draw_wall(pen, kiln.wall, stack.returning.map(toss => toss.brick), dawn)
   pen.restore()
   draw_hidden_pots(pen, kiln)
   draw_draft(pen, kiln.draft, brightness, ms)
