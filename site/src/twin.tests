@@ -73,6 +73,26 @@ fn would_press_hastily(game: Game) -> Bool {
   }
 }
 
+// Whether the hand rests on a yellow brick whose pull would take a pot well over its limit.
+pub fn is_on_a_rash_brick(game: Game) -> Bool {
+  :brick(brick) = game.target() else return false
+  if not is_resting(game) or not game.forecast().falling.is_empty() { return false }
+  var kiln = copy game.kiln
+  kiln.pull(brick)
+  game.forecast().shocked.any(ware => kiln.pace(ware) > 150)
+}
+
+// Opens the top of the wall, and then makes such a pull, which leaves the hand on the marked gap.
+pub fn Twin.pull_rashly(edit self) {
+  if @game.kiln.pulls.is_empty() { @press() }
+  @pass_until(is_on_a_rash_brick)
+  @press()
+}
+
+pub fn Twin.pass_until_offered(edit self) {
+  @pass_until(game => is_resting(game) and game.target() is :gap(_))
+}
+
 pub fn Twin.play_hastily_until(edit self, is_wanted: fn(Game) -> Bool) {
   while not is_wanted(@game) {
     if would_press_hastily(@game) {

@@ -1,4 +1,4 @@
-// The gloved hand, the brick that it would pull and the route that it's about to take.
+// The gloved hand, the brick that it would pull, the marked gap and the route that it's about to take.
 import browser
 import ../rules/geometry { Area, Point, area_of }
 import ../rules/hand { Hand }
@@ -42,6 +42,20 @@ pub fn draw_aim(pen: CanvasRenderingContext2D, wall: Wall, brick: Int, forecast:
     if is_safe { "#fffaeb" } else if forecast.falling.is_empty() { "#ffd23f" } else { "#ff4d5e" },
     0.1,
   )
+}
+
+// The dashes lie inside the gap, clear of the outline of any brick beside it. The gap is tinted
+// while a press would fill it.
+pub fn draw_mark(pen: CanvasRenderingContext2D, wall: Wall, gap: Int, is_offered: Bool) {
+  Area { left, bottom, width, height } = area_of(wall.bricks[gap].slot)
+  inside = Area { left: left + 0.1, bottom: bottom + 0.1, width: width - 0.2, height: height - 0.2 }
+  fill_area(pen, inside, if is_offered { "rgb(215 140 255 / 0.6)" } else { "transparent" }, radius: 0.06)
+  stroke(pen, "#1c1216", 0.18)
+  pen.save()
+  pen.line_cap = :butt
+  pen.set_line_dash([0.26, 0.14])
+  stroke(pen, "#d78cff", 0.13)
+  pen.restore()
 }
 
 // The fingertips rest on `at`. `grip` runs from 0, for an open hand, to 1, for a fist.

@@ -7,7 +7,7 @@ import ../rules/kiln { Forecast, Kiln }
 import ./air { draw_draft }
 import ./camera { frame_for }
 import ./foreground { draw_captions, draw_foreground }
-import ./glove { draw_aim, draw_glove, draw_route }
+import ./glove { draw_aim, draw_glove, draw_mark, draw_route }
 import ./masonry { draw_body, draw_chamber, draw_wall, trace_door }
 import ./paint { ease, fill_halo, glow, glow_color, stroke }
 import ./stack { Stack }
@@ -52,7 +52,9 @@ pub fn draw_scene(pen: CanvasRenderingContext2D, game: Game, forecast: Forecast,
 }
 
 fn draw_hand(pen: CanvasRenderingContext2D, game: Game, forecast: Forecast, journal: Journal) {
-  if game.target() is :brick(brick) { draw_aim(pen, game.kiln.wall, brick, forecast) }
+  target = game.target()
+  if game.kiln.marked_gap() is some(gap) { draw_mark(pen, game.kiln.wall, gap, target is :gap(_)) }
+  if target is :brick(brick) { draw_aim(pen, game.kiln.wall, brick, forecast) }
   draw_route(pen, game.hand)
   grip = journal.seconds_since_press().map(seconds => 1.0 - ease(seconds / 0.35)) else 0.0
   draw_glove(pen, game.hand.position(), grip)

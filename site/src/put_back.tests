@@ -1,0 +1,79 @@
+// Putting a brick back, as the player sees it.
+import test_tabs { TestColor, css }
+import ./rules/geometry { Area, Point, area_of }
+import ./driving { color_at, tally }
+import ./seeds { Seeds }
+import ./twin { KnownSeed, Twin, is_color, is_on_a_rash_brick, is_resting }
+
+with test_tabs, Seeds = KnownSeed {}
+
+fn label(twin: Twin) -> Text { twin.tab.texts(css("#press"))[0] }
+
+// The colors along the top of a brick's place, `inset` from its edge. The glove hangs below them.
+fn top_colors(twin: Twin, place: Area, inset: F64) -> List<TestColor> {
+  List.filled_by(8, i => color_at(twin.tab, place.left + 0.2 + 0.08 * F64(i), place.top() - inset))
+}
+
+fn is_dashed(twin: Twin, place: Area) -> Bool {
+  3 <= top_colors(twin, place, 0.1).count(color => is_color(color, 0xd78cff)) <= 6
+}
+
+fn is_tinted(twin: Twin, place: Area) -> Bool {
+  top_colors(twin, place, 0.27).count(color => color.b > 150 and color.r > color.g + 30) >= 5
+}
+
+fn is_outlined_in_yellow(twin: Twin, place: Area) -> Bool {
+  top_colors(twin, place, 0.0).any(color => is_color(color, 0xffd23f))
+}
+
+fn is_brick(color: TestColor) -> Bool { color.a == 255 and color.r > color.g > color.b > 60 }
+
+fn is_bricked_up(twin: Twin, place: Area) -> Bool { top_colors(twin, place, 0.1).all(is_brick) }
+
+// Whether each of the stack's first three places has a brick.
+fn stack(twin: Twin) -> List<Bool> {
+  [-1.65, 13.65, -2.45].map(x => is_brick(color_at(twin.tab, x, -0.7)))
+}
+
+fn double_tap(edit twin: Twin) {
+  twin.press()
+  twin.pass_frames(1)
+  twin.press()
+}
+
+test "a double tap pulls a brick, the hand comes back to its gap, and a double tap puts it back" {
+  set_time_limit(120s)
+  var twin = Twin(:top_heavy)
+  twin.press()
+  twin.pass_until(is_on_a_rash_brick)
+  :brick(brick) = twin.game.target() else panic("the hand is over no brick")
+  place = area_of(twin.game.kiln.wall.bricks[brick].slot)
+  dots = copy twin.game.hand.route[1..]
+  expect is_outlined_in_yellow(twin, place) and not is_dashed(twin, place)
+
+  double_tap(edit twin)
+  expect tally(twin.tab) == ["65", "2", "0 of 10"] and label(twin) == "Wait for the hand"
+  expect is_dashed(twin, place) and not is_tinted(twin, place)
+  for stop in dots {
+    twin.pass_until(
+      game => is_resting(game)
+        and game.hand.position() != place.middle()
+        and game.hand.route[0] == stop
+    )
+    expect label(twin) != "Put the brick back" and not is_tinted(twin, place)
+  }
+
+  expect twin.game.hand.route[1] == place.middle() and is_dashed(twin, place)
+  twin.pass_until_offered()
+  expect label(twin) == "Put the brick back" and is_dashed(twin, place) and is_tinted(twin, place)
+  expect stack(twin) == [true, true, false]
+
+  // It counts at once, though it's still in the air.
+  double_tap(edit twin)
+  expect tally(twin.tab) == ["66", "1", "0 of 10"] and label(twin) == "Wait for the hand"
+  expect not is_outlined_in_yellow(twin, place) and not is_dashed(twin, place)
+  expect not is_bricked_up(twin, place)
+  twin.pass_frames(10)
+  expect is_bricked_up(twin, place) and stack(twin) == [true, false, false]
+  expect tally(twin.tab) == ["66", "1", "0 of 10"]
+}
