@@ -12,6 +12,7 @@
   --whole: #8ff0c0;
   --crazed: #ffd23f;
   --cracked: #ff7b86;
+  --marked: #d78cff;
 }
 
 body { background: var(--soot) }
@@ -19,6 +20,7 @@ body { background: var(--soot) }
 .whole { color: var(--whole) }
 .crazed { color: var(--crazed) }
 .cracked { color: var(--cracked) }
+.marked { color: var(--marked) }
 
 /* The frame */
 
@@ -145,11 +147,15 @@ dialog.results { width: min(46rem, 100vw - 1.5rem); max-width: none }
 .pace > div { height: 100%; border-radius: inherit; background: #6fc8ff; transition: width 0.25s }
 .strained .pace > div { background: var(--cracked) }
 
-.tally { display: grid; grid-template-columns: repeat(3, 1fr); margin: 0; text-align: center }
-.tally > div { display: block }
-.tally dt { font-size: 0.78rem; color: var(--faint) }
-.tally dd { margin: 0; font-size: 1.3rem; font-variant-numeric: tabular-nums }
-.tally small { font-size: 0.78rem; color: var(--faint) }
+/* The put-backs share the count's line wherever they fit, so as to take no room from the gauges. */
+.counts { display: flex; flex-wrap: wrap; column-gap: 0.4rem; text-align: center; white-space: nowrap }
+.counts dl { display: grid; grid-template-columns: none; grid-auto-flow: column; flex: auto; gap: 0.4rem; margin: 0 }
+.counts .tally { flex-grow: 3 }
+.counts dl > div { display: block }
+.counts dt { font-size: 0.78rem; color: var(--faint) }
+.counts dd { margin: 0; font-size: 1.3rem; font-variant-numeric: tabular-nums }
+.counts small { font-size: 0.78rem; color: var(--faint) }
+.put-backs dd { color: var(--marked) }
 
 /* On a tall screen the panel goes under the picture, and on a small one it's packed tighter. */
 
@@ -164,8 +170,10 @@ dialog.results { width: min(46rem, 100vw - 1.5rem); max-width: none }
   .panel { gap: 0.45rem; padding: 0.4rem 0.85rem 0.7rem }
   .panel h1 { font-size: 1.2rem }
   .clock strong { font-size: 1.3rem }
-  .tally > div { display: flex; justify-content: center; align-items: baseline; gap: 0.35rem }
-  .tally dd { font-size: 1rem }
+  .counts dl > div { display: flex; justify-content: center; align-items: baseline; gap: 0.2rem }
+  .counts :is(dt, dd) { line-height: 1.15 }
+  .counts :is(dt, small) { font-size: 0.72rem }
+  .counts dd { font-size: 1rem }
   #press { height: 2.9rem }
   dialog.results { padding-block: 0.75rem }
 }
@@ -177,7 +185,7 @@ dialog.results { width: min(46rem, 100vw - 1.5rem); max-width: none }
   .panel h1, #press { font-size: 0.95rem }
   .panel h1 { max-height: 2.2rem; line-height: 1.1rem; white-space: normal }
   .clock span { font-size: 0.78rem }
-  .tally > div { display: block }
+  .counts .tally > div { display: block }
 }
 
 /* Without room for the full gauges, the pots share what there is, and lose a line of words. */

@@ -1,7 +1,7 @@
 // What the panel shows before the clock starts: how to play, and the choice of firing.
 import icons { Icon }
 import ./rules/firings { Firing, advice }
-import ./rules/kiln { collapse_at }
+import ./rules/kiln { collapse_at, most_put_back }
 import ./rules/pot { degree, handling_heat }
 import ./rules/records { Best }
 import ./session
@@ -51,6 +51,13 @@ pub view Briefing() {
       <span>
         "A brick outlined in " <span class="crazed">"yellow"</span> " would risk a pot, and one in "
         <span class="cracked">"red"</span> " is holding others up."
+      </span>
+    </li>
+    <li>
+      <Icon name={icons.undo_2}/>
+      <span>
+        "When a pot cools too fast, a press on the gap that's dashed in "
+        <span class="marked">"violet"</span> " puts its brick back, up to {most_put_back} times."
       </span>
     </li>
     <li>

@@ -12,6 +12,8 @@ pub fn open_game() -> BrowserTab {
 
 pub fn tally(tab: BrowserTab) -> List<Text> { tab.texts(css(".tally dd")) }
 
+pub fn put_backs(tab: BrowserTab) -> List<Text> { tab.texts(css(".put-backs dd")) }
+
 // How many pixels high a course of bricks is drawn.
 pub fn course_pixels(tab: BrowserTab) -> F64 {
   box = tab.bounding_box(css("#kiln"))

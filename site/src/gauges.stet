@@ -42,15 +42,20 @@ pub view WareList(kiln: Kiln) {
 pub view BrickCount(kiln: Kiln) {
   live tally = kiln.wall.tally()
 
-  <dl class="tally" aria-label="Bricks">
-    <div><dt>"Standing"</dt><dd>{@tally.standing}</dd></div>
-    <div><dt>"Removed"</dt><dd>{@tally.removed}</dd></div>
-    <div class.cracked={@tally.fallen > 0}>
-      <dt>"Fallen"</dt>
-      <dd>
-        {@tally.fallen}
-        if @tally.fallen < collapse_at { <small>" of {collapse_at}"</small> }
-      </dd>
-    </div>
-  </dl>
+  <div class="counts">
+    <dl class="tally" aria-label="Bricks">
+      <div><dt>"Standing"</dt><dd>{@tally.standing}</dd></div>
+      <div><dt>"Removed"</dt><dd>{@tally.removed}</dd></div>
+      <div class.cracked={@tally.fallen > 0}>
+        <dt>"Fallen"</dt>
+        <dd>
+          {@tally.fallen}
+          if @tally.fallen < collapse_at { <small>" of {collapse_at}"</small> }
+        </dd>
+      </div>
+    </dl>
+    <dl class="put-backs">
+      <div><dt>"Put-backs"</dt><dd>{kiln.put_backs_left()} <small>" left"</small></dd></div>
+    </dl>
+  </div>
 }

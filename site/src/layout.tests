@@ -25,12 +25,13 @@ test "in a window of any shape, the kiln, the clock, the count and the buttons a
   tab = open_game()
   tab.click("The great fair")
   tab.press("space")
+  targets: List<Text> = [
+    css("#kiln"), "Pause", "Mute", css(".clock"), css(".tally"), css(".put-backs"), css("#press"),
+  ]
   for width in widths {
     for height in heights {
       tab.resize(width, height)
-      hidden = [css("#kiln"), "Pause", "Mute", css(".clock"), css(".tally"), css("#press")].filter(
-        target => not is_in_window(tab, target, width, height)
-      )
+      hidden = targets.filter(target => not is_in_window(tab, target, width, height))
       expect (width, height, hidden) == (width, height, [])
       expect course_pixels(tab) >= 8.0 and not tab.overflows_horizontally(css("html"))
     }

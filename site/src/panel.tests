@@ -42,7 +42,7 @@ fn window_of(width: Int, height: Int) -> BoundingBox {
 
 fn hidden_in_game(tab: BrowserTab, window: BoundingBox, pots: Int) -> List<Text> {
   gauges: List<Str> = [".wares li", ".portrait", ".pace", ".degrees", ".condition"]
-  controls: List<Str> = [".details", ".clock", ".tally", ".panel > header", "#press"]
+  controls: List<Str> = [".details", ".clock", ".tally", ".put-backs", ".panel > header", "#press"]
   not_within(tab, tab.bounding_box(css(".details")), gauges, pots)
     + not_within(tab, window, controls, 1)
     + not_within(tab, window, ["header button"], if tab.is_visible("Paused") { 3 } else { 2 })

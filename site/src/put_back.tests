@@ -1,7 +1,7 @@
 // Putting a brick back, as the player sees it.
 import test_tabs { TestColor, css }
 import ./rules/geometry { Area, Point, area_of }
-import ./driving { color_at, tally }
+import ./driving { color_at, put_backs, tally }
 import ./seeds { Seeds }
 import ./twin { KnownSeed, Twin, is_color, is_on_a_rash_brick, is_resting }
 
@@ -53,7 +53,7 @@ test "a double tap pulls a brick, the hand comes back to its gap, and a double t
 
   double_tap(edit twin)
   expect tally(twin.tab) == ["65", "2", "0 of 10"] and label(twin) == "Wait for the hand"
-  expect is_dashed(twin, place) and not is_tinted(twin, place)
+  expect is_dashed(twin, place) and not is_tinted(twin, place) and put_backs(twin.tab) == ["3 left"]
   for stop in dots {
     twin.pass_until(
       game => is_resting(game)
@@ -75,5 +75,30 @@ test "a double tap pulls a brick, the hand comes back to its gap, and a double t
   expect not is_bricked_up(twin, place)
   twin.pass_frames(10)
   expect is_bricked_up(twin, place) and stack(twin) == [true, false, false]
-  expect tally(twin.tab) == ["66", "1", "0 of 10"]
+  expect tally(twin.tab) == ["66", "1", "0 of 10"] and put_backs(twin.tab) == ["2 left"]
+}
+
+test "three bricks go back and no more, the results say so, and the next game has three again" {
+  set_time_limit(180s)
+  var twin = Twin(:top_heavy)
+  tab = twin.tab
+  tab.resize(640, 400)
+  for left in ["2 left", "1 left", "0 left"] {
+    twin.pull_rashly()
+    twin.pass_until_offered()
+    twin.press()
+    expect put_backs(tab) == [left]
+  }
+
+  twin.pull_rashly()
+  expect twin.game.kiln.marked_gap() is none and tally(tab) == ["65", "2", "0 of 10"]
+  twin.pass_until(game => game.kiln.ending() is not none)
+  twin.pass_frames(25)
+  expect tab.texts(css(".takings dt"))
+    == ["Pots sold", "Bricks: 65 standing, 2 removed, 0 fallen", "3 bricks put back", "Takings"]
+  expect tab.texts(css(".takings dd")) == ["0", "0", "0", "0 coins"]
+  tab.click("Try again")
+  expect tab.has_text(css(".rules"), "dashed in violet puts its brick back, up to 3 times.")
+  tab.press("space")
+  expect put_backs(tab) == ["3 left"]
 }

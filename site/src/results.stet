@@ -84,6 +84,9 @@ view Takings(kiln: Kiln, sale: Sale) {
         if sale.breakage > 0 { "−{sale.breakage}" } else { "0" }
       </dd>
     </div>
+    if kiln.bricks_put_back > 0 {
+      <div><dt>"{kiln.bricks_put_back.with_noun("brick", "bricks")} put back"</dt><dd>"0"</dd></div>
+    }
     <div class="total">
       <dt>
         if session.is_new_best { "Takings: your best yet!" } else { "Takings" }

@@ -29,19 +29,19 @@ test "a hasty morning sells its spoiled pots for less, and leaves a better recor
   var twin = Twin(:overslept)
   tab = twin.tab
   tab.resize(640, 400)
-  tab.store(:local, "records", `{"bests":{"overslept":{"coins":82,"stars":1}}}`)
+  tab.store(:local, "records", `{"bests":{"overslept":{"coins":78,"stars":1}}}`)
   twin.play_hastily_until(game => game.kiln.ending() is not none)
-  expect twin.game.kiln.minutes_left() == 49 and twin.game.kiln.wall.tally().removed == 51
+  expect twin.game.kiln.minutes_left() == 41 and twin.game.kiln.wall.tally().removed == 57
   twin.pass_frames(25)
   expect tab.texts(css("#headline")) == ["Off to market"]
   expect tab.texts(css(".stars .earned")) == ["Kiln emptied", "No brick fell"]
   expect tab.texts(css(".stall small"))
     == ["whole · 8", "crazed · 11", "whole · 26", "whole · 12", "cracked · 0"]
   expect tab.texts(css(".takings dt"))
-    == ["Pots sold", "49 minutes early", "Bricks: 16 standing, 51 removed, 0 fallen", "Takings"]
-  expect tab.texts(css(".takings dd")) == ["57", "+24", "0", "81 coins"]
+    == ["Pots sold", "41 minutes early", "Bricks: 10 standing, 57 removed, 0 fallen", "Takings"]
+  expect tab.texts(css(".takings dd")) == ["57", "+20", "0", "77 coins"]
   tab.click("Try again")
-  expect tab.is_checked("Overslept") and tab.texts(css("fieldset small")) == ["82 coins"]
+  expect tab.is_checked("Overslept") and tab.texts(css("fieldset small")) == ["78 coins"]
   expect tab.count(css("fieldset .earned")) == 2
 }
 

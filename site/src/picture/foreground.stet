@@ -13,15 +13,35 @@ import ./wares { foot_of }
 const bench_top = -3.25
 const gravity = 34.0
 
-pub fn draw_foreground(pen: CanvasRenderingContext2D, kiln: Kiln, journal: Journal, stack: Stack, dawn: F64) {
+pub fn draw_foreground(
+  pen: CanvasRenderingContext2D,
+  kiln: Kiln,
+  journal: Journal,
+  stack: Stack,
+  dawn: F64,
+) {
   for entry in journal.entries {
     :fell(brick) = entry.event else continue
-    draw_fallen(pen, area_of(kiln.wall.bricks[brick].slot), brick, journal.seconds_since(entry), dawn)
+    draw_fallen(
+      pen,
+      area_of(kiln.wall.bricks[brick].slot),
+      brick,
+      journal.seconds_since(entry),
+      dawn,
+    )
   }
 
   for toss in stack.stacked + stack.returning {
     Pose { at, size, turn } = toss.pose(journal.now_ms)
-    draw_loose_brick(pen, at, area_of(kiln.wall.bricks[toss.brick].slot).width, size, turn, toss.brick, dawn)
+    draw_loose_brick(
+      pen,
+      at,
+      area_of(kiln.wall.bricks[toss.brick].slot).width,
+      size,
+      turn,
+      toss.brick,
+      dawn,
+    )
   }
 
   draw_bench(pen)

@@ -1,4 +1,5 @@
-// The gloved hand, the brick that it would pull, the marked gap and the route that it's about to take.
+// The gloved hand, the brick that it would pull, the marked gap and the route that it's about to
+// take.
 import browser
 import ../rules/geometry { Area, Point, area_of }
 import ../rules/hand { Hand }
@@ -49,7 +50,12 @@ pub fn draw_aim(pen: CanvasRenderingContext2D, wall: Wall, brick: Int, forecast:
 pub fn draw_mark(pen: CanvasRenderingContext2D, wall: Wall, gap: Int, is_offered: Bool) {
   Area { left, bottom, width, height } = area_of(wall.bricks[gap].slot)
   inside = Area { left: left + 0.1, bottom: bottom + 0.1, width: width - 0.2, height: height - 0.2 }
-  fill_area(pen, inside, if is_offered { "rgb(215 140 255 / 0.6)" } else { "transparent" }, radius: 0.06)
+  fill_area(
+    pen,
+    inside,
+    if is_offered { "rgb(215 140 255 / 0.6)" } else { "transparent" },
+    radius: 0.06,
+  )
   stroke(pen, "#1c1216", 0.18)
   pen.save()
   pen.line_cap = :butt

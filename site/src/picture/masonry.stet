@@ -109,7 +109,9 @@ pub fn draw_chamber(pen: CanvasRenderingContext2D, brightness: F64) {
 // A brick that's still flying back to its place is left out.
 pub fn draw_wall(pen: CanvasRenderingContext2D, wall: Wall, in_flight: [Int], dawn: F64) {
   for i, brick in wall.bricks {
-    if brick.fate == :standing and not in_flight.has(i) { draw_brick(pen, area_of(brick.slot), i, dawn) }
+    if brick.fate == :standing and not in_flight.has(i) {
+      draw_brick(pen, area_of(brick.slot), i, dawn)
+    }
   }
 }
 

@@ -55,7 +55,12 @@ pub fn Hand.move_on(edit self, lures: [Lure], wanted: Point?) {
     identical(@route[@route.size - 1], place)
   }
 
-  stop = if wanted is some(place) and not @route[1..].has(place) { place } else { @pick_stop(lures) }
+  stop = if wanted is some(place) and not @route[1..].has(place) {
+    place
+  } else {
+    @pick_stop(lures)
+  }
+
   @add_stop(stop)
   @elapsed_ms = max(0.0, @elapsed_ms - @travel_ms() - linger_ms)
   @from = @route.remove(0)

@@ -20,7 +20,9 @@ pub fn pull_all(edit kiln: Kiln, places: [(Int, Int)]) {
 }
 
 // The index of a brick by its course and its place from the left, both counted from 1.
-pub fn nth_brick(course: Int, nth: Int) -> Int { brick_at(Wall(), course - 1, max(0, course - 9)) + nth - 1 }
+pub fn nth_brick(course: Int, nth: Int) -> Int {
+  brick_at(Wall(), course - 1, max(0, course - 9)) + nth - 1
+}
 
 // A new kiln, less the bricks at each (course, nth).
 pub fn kiln_without(firing: Firing, bricks: [(Int, Int)]) -> Kiln {
