@@ -9,6 +9,8 @@ with test_tabs, Seeds = KnownSeed {}
 
 fn label(twin: Twin) -> Text { twin.tab.texts(css("#press"))[0] }
 
+fn news(twin: Twin) -> Text { twin.tab.texts(css("#news"))[0] }
+
 // The colors along the top of a brick's place, `inset` from its edge. The glove hangs below them.
 fn top_colors(twin: Twin, place: Area, inset: F64) -> List<TestColor> {
   List.filled_by(8, i => color_at(twin.tab, place.left + 0.2 + 0.08 * F64(i), place.top() - inset))
@@ -54,6 +56,7 @@ test "a double tap pulls a brick, the hand comes back to its gap, and a double t
   double_tap(edit twin)
   expect tally(twin.tab) == ["65", "2", "0 of 10"] and label(twin) == "Wait for the hand"
   expect is_dashed(twin, place) and not is_tinted(twin, place) and put_backs(twin.tab) == ["3 left"]
+  expect news(twin) == "Tenmoku crock is cooling too fast. A brick can be put back."
   for stop in dots {
     twin.pass_until(
       game => is_resting(game)
@@ -73,6 +76,7 @@ test "a double tap pulls a brick, the hand comes back to its gap, and a double t
   expect tally(twin.tab) == ["66", "1", "0 of 10"] and label(twin) == "Wait for the hand"
   expect not is_outlined_in_yellow(twin, place) and not is_dashed(twin, place)
   expect not is_bricked_up(twin, place)
+  expect news(twin) == "The brick is back in the wall. 2 put-backs left."
   twin.pass_frames(10)
   expect is_bricked_up(twin, place) and stack(twin) == [true, false, false]
   expect tally(twin.tab) == ["66", "1", "0 of 10"] and put_backs(twin.tab) == ["2 left"]

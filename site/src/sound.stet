@@ -91,7 +91,7 @@ pub fn play(event: Event) {
     :lifted(_) => for i, pitch in [659.0, 988.0] { tone(pitch, 0.12, 0.7, delay: F64(i) * 0.11) }
     // A real pot pings as its glaze comes under strain.
     :warned(_) => for i in 0..3 { tone(2300.0, 0.07, 0.1, delay: F64(i) * 0.16) }
-    :eased(_) => {}
+    :eased(_) | :marked | :unmarked => {}
     :harmed(_, :cracked) => {
       hiss(2600.0, 0.9, 0.12)
       tone(330.0, 0.2, 0.2)

@@ -48,6 +48,9 @@ pub fn announcement(kiln: Kiln, event: Event) -> Text? {
     :harmed(ware, condition) => (ware, "has {condition.name}")
     :cooled(ware) => (ware, "is cool enough to hold")
     :lifted(ware) => (ware, "came out {kiln.wares[ware].pot.condition.name}")
+    :marked => return "A brick can be put back."
+    :unmarked => return "No brick can be put back now."
+    :put_back(_) => return "The brick is back in the wall. {kiln.put_backs_left().with_noun("put-back", "put-backs")} left."
     else => return none
   }
 

@@ -43,13 +43,19 @@ expect announcement(Kiln(:first_light), :lifted(0)) == "Celadon bowl came out wh
 expect announcement(Kiln(:first_light), :missed) is none
 
 // All that a screen reader is given to say, in a game whose player lets each warning pass and then
-// carries on pulling.
-fn news_of(firing: Firing, seed: Int) -> List<Text> {
+// carries on pulling. They may also put a brick back when they can.
+fn news_of(firing: Firing, seed: Int, puts_back: Bool = false) -> List<Text> {
   var game = Game(firing, seed), news = List<Text>()
   while game.kiln.ending() is none {
     var events = game.advance(1000.0)
     is_calm = not game.kiln.wares.any(ware => not ware.is_out and ware.pot.is_warning())
-    if is_calm and game.forecast().falling.is_empty() { events.append(game.press()) }
+    wants_to_press = if game.target() is :gap(_) {
+      puts_back
+    } else {
+      is_calm and game.forecast().falling.is_empty()
+    }
+
+    if wants_to_press { events.append(game.press()) }
     news.append(events.filter_map(event => announcement(game.kiln, event)))
   }
 
@@ -58,13 +64,17 @@ fn news_of(firing: Firing, seed: Int) -> List<Text> {
 
 test "a pot's second warning is news, even if nothing else has happened since its first" {
   warning = "Honey teapot is cooling too fast."
-  news = news_of(:first_light, 8)
+  news = news_of(:first_light, 8).filter(it => it.starts_with("Honey teapot"))
 
   // A screen reader speaks only when the words change.
   expect news[..3] == [warning, "Honey teapot is no longer strained.", warning]
 }
 
-test "no piece of news is in the same words as the one before" (firing: Firing, seed: u32) {
-  news = news_of(firing, seed)
+test "no piece of news is in the same words as the one before" (
+  firing: Firing,
+  seed: u32,
+  puts_back: Bool,
+) {
+  news = news_of(firing, seed, puts_back: puts_back)
   for i in 1..news.size { expect news[i] != news[i - 1] }
 }

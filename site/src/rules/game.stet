@@ -26,6 +26,8 @@ pub type Event =
   | eased(ware: Int)
   | harmed(ware: Int, condition: Condition)
   | cooled(ware: Int)
+  | marked
+  | unmarked
 
 pub type Game {
   pub readonly kiln: Kiln,
@@ -33,6 +35,8 @@ pub type Game {
   unspent_ms: F64 = 0.0,
   // The place where a press has pulled a brick or put it back, until the hand leaves it.
   just_worked: Slot? = none,
+  // Whether the latest news of the mark is that there is one.
+  has_told_of_mark: Bool = false,
 }
   // No time is saved up, to be spent in a rush later.
   claim if @unspent_ms >= 100.0 { @kiln.ending() is not none }
@@ -205,7 +209,10 @@ pub fn Game.press(edit self) -> List<Event> {
     :gap(index) => {
       @kiln.put_back(index)
       @just_worked = @kiln.wall.bricks[index].slot
-      [:put_back(index)]
+
+      // That the mark has gone is no news now, but another one is.
+      @has_told_of_mark = false
+      [Event.put_back(index)] + @news_of_mark()
     }
     :pot(index) if @kiln.can_lift(index) => {
       @kiln.lift(index)
@@ -261,6 +268,7 @@ pub fn Game.advance(edit self, ms: F64) -> List<Event> {
   if @kiln.ending() is not none { return [] }
   @wander(ms)
   @unspent_ms += ms
+  has_ticked = @unspent_ms >= tick_ms
   var events = List<Event>()
   while @unspent_ms >= tick_ms and @kiln.ending() is none {
     spec ticks = old @kiln.ticks_left - @kiln.ticks_left
@@ -286,7 +294,18 @@ pub fn Game.advance(edit self, ms: F64) -> List<Event> {
     events.append(tick(edit @kiln))
   }
 
+  // This waits for a tick, so as to come with the pot's warning and not be cut short by it.
+  if has_ticked { events.append(@news_of_mark()) }
   events
+}
+
+fn Game.news_of_mark(edit self) -> List<Event> {
+  claim identical(self, Game { ..old self, has_told_of_mark: @has_told_of_mark })
+
+  is_marked = @kiln.marked_gap() is not none
+  if is_marked == @has_told_of_mark { return [] }
+  @has_told_of_mark = is_marked
+  if is_marked { [:marked] } else { [:unmarked] }
 }
 
 fn tick(edit kiln: Kiln) -> List<Event> {

@@ -151,8 +151,8 @@ test "over the marked gap, a ready pot is lifted first, but only if it's beneath
 
   // The bottle is behind the right half of the gap.
   var on_the_pot = game_at(kiln, 5.5, 4.5), beside_it = game_at(kiln, 4.5, 4.5)
-  expect on_the_pot.press() == [:lifted(bottle)] and on_the_pot.press() == [:put_back(gap)]
-  expect beside_it.press() == [:put_back(gap)] and not beside_it.kiln.can_lift(bottle)
+  expect on_the_pot.press() == [:lifted(bottle)] and on_the_pot.press() == [:put_back(gap), :marked]
+  expect beside_it.press() == [:put_back(gap), :marked] and not beside_it.kiln.can_lift(bottle)
 }
 
 // Lets the hand wander, with the clock stopped, until it has chosen a new stop.
@@ -180,4 +180,22 @@ test "the hand wanders as before while no gap is marked" {
 
   // These are from before a brick could be put back.
   expect stops == [(2.0, 9.5), (0.5, 7.5), (11.5, 7.5), (8.0, 3.5), (4.0, 1.5)]
+}
+
+test "a mark is news with the warning that it comes with, and again as it goes" {
+  var game = game_at(kiln_without(:top_heavy, [(11, 1), (1, 3)]), 0.0, 0.0)
+  expect game.advance(50.0).is_empty() and game.advance(50.0) == [:warned(0), :marked]
+  expect game.advance(5800.0) == [:harmed(0, :crazed)]
+  expect game.advance(100.0) == [:harmed(0, :cracked), :unmarked]
+}
+
+test "after a brick has gone back, the mark is news only if there's another" {
+  var game = game_at(kiln_without(:top_heavy, [(11, 1), (1, 3)]), 0.0, 0.0)
+  _ = game.advance(100.0)
+  expect press_at(edit game, nth_brick(1, 3)) == [:put_back(nth_brick(1, 3))]
+  expect not game.advance(100.0).has(:unmarked)
+
+  game = game_at(kiln_without(:great_fair, [(2, 4), (5, 2), (10, 4)]), 0.0, 0.0)
+  _ = game.advance(100.0)
+  expect press_at(edit game, nth_brick(5, 2)) == [:put_back(nth_brick(5, 2)), :marked]
 }
