@@ -116,6 +116,7 @@ dialog.results { width: min(46rem, 100vw - 1.5rem); max-width: none }
 }
 
 .wares li {
+  isolation: isolate;
   display: grid;
   grid-template-columns: 2.6rem minmax(0, 1fr) auto;
   align-items: center;
@@ -138,14 +139,24 @@ dialog.results { width: min(46rem, 100vw - 1.5rem); max-width: none }
 .portrait { width: 100% }
 
 .pace {
+  position: relative;
   height: 0.35rem;
   margin: 0.15rem 0;
   border-radius: 1rem;
-  background: linear-gradient(to right, #120c0f 66%, var(--cream) 0 67.5%, #5a222a 0);
+  background: linear-gradient(to right, #120c0f 66.7%, #5a222a 0);
 }
 
 .pace > div { height: 100%; border-radius: inherit; background: #6fc8ff; transition: width 0.25s }
 .strained .pace > div { background: var(--cracked) }
+
+/* It lies over the bar and stands proud of it, with a dark edge that shows against any fill. */
+.notch {
+  position: absolute;
+  inset: -2px auto -2px calc(66.7% - 1px);
+  width: 2px;
+  background: var(--cream);
+  box-shadow: -1px 0 #120c0f;
+}
 
 /* The put-backs share the count's line wherever they fit, so as to take no room from the gauges. */
 .counts { display: flex; flex-wrap: wrap; column-gap: 0.4rem; text-align: center; white-space: nowrap }

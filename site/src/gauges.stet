@@ -26,7 +26,10 @@ pub view WareList(kiln: Kiln) {
           <p class="name">"{ware.piece.title()} " <small>"{ware.pot.thickness} mm"</small></p>
           if not ware.is_out and ware.pot.condition != :cracked {
             // The notch, two thirds of the way along, is the most that the pot can bear.
-            <div class="pace"><div style.width="{min(kiln.pace(i) * 2 / 3, 100)}%"></div></div>
+            <div class="pace">
+              <div style.width="{min(kiln.pace(i) * 2 / 3, 100)}%"></div>
+              <span class="notch"></span>
+            </div>
           }
           <p class="state">{ware_status(kiln, i)}</p>
         </div>

@@ -41,7 +41,7 @@ fn window_of(width: Int, height: Int) -> BoundingBox {
 }
 
 fn hidden_in_game(tab: BrowserTab, window: BoundingBox, pots: Int) -> List<Text> {
-  gauges: List<Str> = [".wares li", ".portrait", ".pace", ".degrees", ".condition"]
+  gauges: List<Str> = [".wares li", ".portrait", ".pace", ".notch", ".degrees", ".condition"]
   controls: List<Str> = [".details", ".clock", ".tally", ".put-backs", ".panel > header", "#press"]
   not_within(tab, tab.bounding_box(css(".details")), gauges, pots)
     + not_within(tab, window, controls, 1)
@@ -156,5 +156,29 @@ test "the gauges of pots that are spoiled or on the bench fit too" with Seeds = 
     expect not_within(tab, tab.bounding_box(css(".details")), [".wares li", ".condition"], 7) == []
     conditions = tab.bounding_boxes(css(".condition"))
     for i, gauge in tab.bounding_boxes(css(".wares li")) { expect is_within(conditions[i], gauge) }
+  }
+}
+
+test "with a gap marked, everything is in view, and a pot that's over its limit shows its notch"
+    with Seeds = KnownSeed {} {
+  set_time_limit(120s)
+  urn = ".wares li:nth-child(4)"
+  var twin = Twin(:great_fair)
+  tab = twin.tab
+  twin.pull_rashly()
+  twin.pass_frames(5)
+  expect twin.game.kiln.marked_gap() is not none and twin.game.kiln.pace(3) > 150
+  for (width, height, course) in [(640, 360, 17.2), (360, 640, 18.1), (1366, 900, 47.3)] {
+    tab.resize(width, height)
+    expect (width, height, hidden_in_game(tab, window_of(width, height), 7)) == (width, height, [])
+    expect course_pixels(tab) >= course
+
+    // A test can read only a canvas's colors. But the notch is taller than the bar that has passed
+    // it.
+    (bar, notch) =
+      (tab.bounding_box(css("{urn} .pace > div")), tab.bounding_box(css("{urn} .notch")))
+    track = tab.bounding_box(css("{urn} .pace"))
+    expect notch.y < bar.y and bar.y + bar.height < notch.y + notch.height and notch.width >= 2.0
+    expect (notch.x + notch.width / 2.0 - track.x - track.width * 2.0 / 3.0).abs() < 0.5
   }
 }
