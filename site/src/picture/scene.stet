@@ -53,7 +53,7 @@ pub fn draw_scene(pen: CanvasRenderingContext2D, game: Game, forecast: Forecast,
 
 fn draw_hand(pen: CanvasRenderingContext2D, game: Game, forecast: Forecast, journal: Journal) {
   target = game.target()
-  if game.kiln.marked_gap() is some(gap) { draw_mark(pen, game.kiln.wall, gap, target is :gap(_)) }
+  if game.marked_gap is some(gap) { draw_mark(pen, game.kiln.wall, gap, target is :gap(_)) }
   if target is :brick(brick) { draw_aim(pen, game.kiln.wall, brick, forecast) }
   draw_route(pen, game.hand)
   grip = journal.seconds_since_press().map(seconds => 1.0 - ease(seconds / 0.35)) else 0.0

@@ -32,18 +32,21 @@ pub type Event =
 pub type Game {
   pub readonly kiln: Kiln,
   pub readonly hand: Hand,
+  // This follows from the kiln. It's kept because it's slow to find, and is read in every frame.
+  pub readonly marked_gap: Int?,
   unspent_ms: F64 = 0.0,
   // The place where a press has pulled a brick or put it back, until the hand leaves it.
   just_worked: Slot? = none,
   // Whether the latest news of the mark is that there is one.
   has_told_of_mark: Bool = false,
 }
+  claim @marked_gap == @kiln.marked_gap()
   // No time is saved up, to be spent in a rush later.
   claim if @unspent_ms >= 100.0 { @kiln.ending() is not none }
 
 pub fn Game.new(firing: Firing, seed: Int) -> Game {
   kiln = Kiln(firing)
-  Game { hand: Hand(first_stop, seed, lures_in(kiln)), kiln }
+  Game { hand: Hand(first_stop, seed, lures_in(kiln)), marked_gap: kiln.marked_gap(), kiln }
 }
 
 // The hand is drawn most to a pot that's ready, but it may stop at any brick, however unwise.
@@ -135,7 +138,7 @@ pub fn Game.target(self) -> Target {
 
 fn Game.gap_in_reach(self) -> Int? {
   if @just_worked is not none { return none }
-  gap = try @kiln.marked_gap()
+  gap = try @marked_gap
   if area_of(@kiln.wall.bricks[gap].slot).has(@hand.position()) { gap } else { none }
 }
 
@@ -203,11 +206,13 @@ pub fn Game.press(edit self) -> List<Event> {
     :brick(index) => {
       before = copy @kiln.wall
       @kiln.pull(index)
+      @marked_gap = @kiln.marked_gap()
       @just_worked = before.bricks[index].slot
       [Event.pulled(index)] + @kiln.wall.fallen_since(before).map(fallen => Event.fell(fallen))
     }
     :gap(index) => {
       @kiln.put_back(index)
+      @marked_gap = @kiln.marked_gap()
       @just_worked = @kiln.wall.bricks[index].slot
 
       // That the mark has gone is no news now, but another one is.
@@ -216,6 +221,7 @@ pub fn Game.press(edit self) -> List<Event> {
     }
     :pot(index) if @kiln.can_lift(index) => {
       @kiln.lift(index)
+      @marked_gap = @kiln.marked_gap()
       [:lifted(index)]
     }
     :pot(index) if @kiln.bricks_in_front(index) > 0 => [:hemmed_in(index)]
@@ -235,7 +241,7 @@ pub fn Game.wander(edit self, ms: F64) {
 
   @hand.advance(ms)
   if @hand.is_restless() {
-    marked = @kiln.marked_gap().map(gap => area_of(@kiln.wall.bricks[gap].slot).middle())
+    marked = @marked_gap.map(gap => area_of(@kiln.wall.bricks[gap].slot).middle())
     @hand.move_on(lures_in(@kiln), marked)
   }
 
@@ -294,15 +300,20 @@ pub fn Game.advance(edit self, ms: F64) -> List<Event> {
     events.append(tick(edit @kiln))
   }
 
-  // This waits for a tick, so as to come with the pot's warning and not be cut short by it.
-  if has_ticked { events.append(@news_of_mark()) }
+  if has_ticked {
+    @marked_gap = @kiln.marked_gap()
+
+    // This waits for a tick, so as to come with the pot's warning and not be cut short by it.
+    events.append(@news_of_mark())
+  }
+
   events
 }
 
 fn Game.news_of_mark(edit self) -> List<Event> {
   claim identical(self, Game { ..old self, has_told_of_mark: @has_told_of_mark })
 
-  is_marked = @kiln.marked_gap() is not none
+  is_marked = @marked_gap is not none
   if is_marked == @has_told_of_mark { return [] }
   @has_told_of_mark = is_marked
   if is_marked { [:marked] } else { [:unmarked] }

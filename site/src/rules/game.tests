@@ -1,6 +1,8 @@
 import ./helpers { brick_at, counts, kiln_without, lower_to, nth_brick, pass_minutes, pull_all }
 
-fn game_at(kiln: Kiln, x: F64, y: F64) -> Game { Game { kiln, hand: Hand(Point { x, y }, 0, []) } }
+fn game_at(kiln: Kiln, x: F64, y: F64) -> Game {
+  Game { marked_gap: kiln.marked_gap(), kiln, hand: Hand(Point { x, y }, 0, []) }
+}
 
 test "a press pulls the brick beneath the hand, and a second press there finds nothing" {
   var game = Game(:first_light, 1)
@@ -164,8 +166,8 @@ fn next_route(edit game: Game) -> List<Point> {
 
 test "the hand keeps to its dots, and then makes for the marked gap, every third stop" (seed: u32) {
   gap = middle_of(nth_brick(1, 3))
-  var game = Game(:top_heavy, seed)
-  game.kiln = kiln_without(:top_heavy, [(11, 1), (1, 3)])
+  var game = game_at(kiln_without(:top_heavy, [(11, 1), (1, 3)]), 0.0, 0.0)
+  game.hand = Game(:top_heavy, seed).hand
   for _ in 0..7 {
     ahead = copy game.hand.route[1..]
     route = next_route(edit game)
@@ -174,8 +176,8 @@ test "the hand keeps to its dots, and then makes for the marked gap, every third
 }
 
 test "the hand wanders as before while no gap is marked" {
-  var game = Game(:top_heavy, 1)
-  game.kiln = kiln_without(:top_heavy, [(11, 1)])
+  var game = game_at(kiln_without(:top_heavy, [(11, 1)]), 0.0, 0.0)
+  game.hand = Game(:top_heavy, 1).hand
   stops = List.filled_by(5, _ => next_route(edit game)[2]).map(stop => (stop.x, stop.y))
 
   // These are from before a brick could be put back.
