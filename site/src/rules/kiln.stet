@@ -148,26 +148,29 @@ spec fn is_over_limit(ware: Ware, wall: Wall) -> Bool {
 
 spec fn is_at_stake(ware: Ware) -> Bool { not ware.is_out and ware.pot.condition != :cracked }
 
+spec fn is_eased(ware: Ware, now: Wall, then: Wall) -> Bool {
+  is_at_stake(ware) and is_over_limit(ware, now) and air_on(ware, then) < air_on(ware, now)
+}
+
+spec fn is_worsened(ware: Ware, now: Wall, then: Wall) -> Bool {
+  is_at_stake(ware) and is_over_limit(ware, then) and air_on(ware, then) > air_on(ware, now)
+}
+
 // Whether closing this gap would ease a pot that's cooling too fast, and shock none.
 fn Kiln.would_help(self, gap: Int) -> Bool {
   claim result
     == (0 <= gap < @wall.bricks.size
       and @wall.bricks[gap].fate == :removed
       and is_supported(@wall.bricks[gap].slot, @wall.bricks)
-      and any ware in @wares {
-        is_at_stake(ware)
-          and is_over_limit(ware, @wall)
-          and air_on(ware, @wall.with_back(gap)) < air_on(ware, @wall)
-      }
-      and not any ware in @wares {
-        is_at_stake(ware)
-          and is_over_limit(ware, @wall.with_back(gap))
-          and air_on(ware, @wall.with_back(gap)) > air_on(ware, @wall)
-      })
+      and any ware in @wares { is_eased(ware, @wall, @wall.with_back(gap)) }
+      and every ware in @wares { not is_worsened(ware, @wall, @wall.with_back(gap)) })
 
   if not @wall.can_put_back(gap) { return false }
   var eases_a_pot = false
   for i, then in exposures_in(draft_through(@wall.with_back(gap)), @wares) {
+    invariant eases_a_pot == any j in 0..i { is_eased(@wares[j], @wall, @wall.with_back(gap)) }
+    invariant every j in 0..i { not is_worsened(@wares[j], @wall, @wall.with_back(gap)) }
+
     if not @wares[i].can_be_harmed() { continue }
     pot = @wares[i].pot
     if then > @exposures[i] and pace(pot.thickness, pot.loss(then)) > 100 { return false }
@@ -227,7 +230,7 @@ pub fn Kiln.lift(edit self, index: Int) {
     @wares[i] == Ware { ..was, is_out: was.is_out or i == index }
   }
 
-  claim @firing == old @firing and @ticks_left == old @ticks_left
+  claim @firing == old @firing and @ticks_left == old @ticks_left and @pulls == old @pulls
 
   @wares[index].is_out = true
 }
@@ -244,7 +247,7 @@ pub spec fn has_only_aged(was: Ware, now: Ware) -> Bool {
 pub fn Kiln.tick(edit self) {
   // Time alone never brings a brick down.
   claim @wall == old @wall and @wares.size == old @wares.size
-  claim @ticks_left == old @ticks_left - 1
+  claim @ticks_left == old @ticks_left - 1 and @pulls == old @pulls
 
   // Each pot inside is cooled once, by the air that reaches its own place through this wall.
   claim every i, was in old @wares {
