@@ -46,8 +46,8 @@ The brief, SPEC.md, is loose, so the numbers here are this game's own choices.
 - A gap helps if its brick was removed and would have support, and closing it would bring less air
   to some pot that's cooling too fast, and would leave none both over its limit and with more air
   than it has now. Only uncracked pots inside the kiln count.
-- Of the gaps that help, the one whose brick was pulled last is marked, wherever the hand is. There's
-  no mark once all three are spent, or the game has ended.
+- Of the gaps that help, the one whose brick was pulled last is marked, wherever the hand is.
+  There's no mark once all three are spent, or the game has ended.
 - A press over the marked gap puts its brick back, unless a pot that's ready to lift is beneath the
   hand, which comes first. The gap is tinted while a press would fill it.
 - Once a press has pulled a brick or put it back, no press can reverse that until the hand has left
@@ -86,13 +86,31 @@ The proofs are of the calls that return, and none says what's drawn.
 
 **The wall**
 
-- No brick stands without support, and none has fallen that still has any. A brick rests on just
-  those that it overlaps in the course below. Only a press changes the wall, and time never does.
-  That a new door is soundly laid is checked each time that one is built.
-- Every brick is counted just once, as standing, removed or fallen, and a pull neither adds nor
-  loses one.
-- During a game, a press removes the standing brick that covers the hand's place, and no other.
-  Where the hand is, and that the glove is drawn there, are only tested.
+- No brick stands without support, and one falls only when a pull leaves it with none. A brick rests
+  on just those that it overlaps in the course below. Only a press changes the wall, and time never
+  does. A fallen brick stays fallen. That a new door is soundly laid is checked each time that one
+  is built.
+- Every brick is counted just once, as standing, removed or fallen. Neither pulling one nor putting
+  one back adds or loses any.
+- During a game, a press removes the standing brick that covers the hand's place, and no other,
+  unless it's a double tap, as below. Where the hand is, and that the glove is drawn there, are only
+  tested.
+
+**Putting a brick back**
+
+- A gap is marked just when one helps, fewer than three bricks have gone back and the game hasn't
+  ended. It's the one that was pulled last of those that help, and the mark that's kept is never out
+  of date. How much air a gap lets through is only tested.
+- A press puts a brick back just when the hand is over the marked gap and over no pot that's ready,
+  and it isn't a double tap. No more than three go back in an unloading, each into its own gap and
+  onto support.
+- Putting a brick back moves no other, and leaves every pot's heat, strain and condition as they
+  were. It takes no uncracked pot inside over its limit, and brings no more air to one that stays
+  over it.
+- Once a press has changed the wall, no other does until the hand has been found outside that
+  brick's place. From then on a press can again.
+- As the hand moves on, it keeps to the stops that it had already chosen. That the new one is the
+  marked gap is only tested.
 
 **The pots**
 
@@ -136,6 +154,7 @@ The proofs are of the calls that return, and none says what's drawn.
 
 - The draft: which way it runs, which pots it reaches and how fast it cools them. Each pot's
   exposure is compared with a slow model, on generated walls.
+- The mark is also compared with a slow model, in generated unloadings.
 - The hand's path, and that the clock runs at a minute a second.
 - That each firing can be won. A scripted player who heeds the outlines has to unload it flawlessly
   in at least seven games of ten, and one who pulls every brick in none.
@@ -145,14 +164,16 @@ The proofs are of the calls that return, and none says what's drawn.
   320 by 256 up, and check there that a pause moves no button.
 - That one press does one thing. Random keys, clicks and taps are compared with a model of the
   controls.
-- That the gauges and the firings are in view. They're measured in over 20 sizes of window, with a
-  mouse and with a touch screen, in the browser's usual size of text and one set of fonts.
+- That the gauges, the number of put-backs and the firings are in view. They're measured in over 20
+  sizes of window, with a mouse and with a touch screen, in the browser's usual size of text and one
+  set of fonts. A notch's place and size are measured too, but its color was checked by eye.
 - What a screen reader is given to say. In generated games, each piece of news differs from the one
   before, so that none goes unspoken. No real screen reader has been tried.
 - The picture. Tests play a game by the rules alone beside the page's, and compare the canvas's
   pixels with it: the glove and its dots, the three colors of outline, the bricks that would fall,
   the length of each strain bar, and crazing and cracks. They also look for a gap, a stacked brick,
-  rubble, cold air, the red of a warning and the pots on the bench.
+  rubble, cold air, the red of a warning, the pots on the bench, the mark's dashes and its tint, and
+  a brick that has gone back. That the stack has no hole is tested on the places of its bricks.
 - Asking for the sound. Tests stand in for a browser that resumes it, one that refuses and one that
   never answers, and use taps, clicks and keys on every button of a game and its question.
 
