@@ -99,8 +99,8 @@ test "three bricks go back and no more, the results say so, and the next game ha
   twin.pass_until(game => game.kiln.ending() is not none)
   twin.pass_frames(25)
   expect tab.texts(css(".takings dt"))
-    == ["Pots sold", "Bricks: 65 standing, 2 removed, 0 fallen", "3 bricks put back", "Takings"]
-  expect tab.texts(css(".takings dd")) == ["0", "0", "0", "0 coins"]
+    == ["Pots sold", "Bricks: 65 standing, 2 removed, 0 fallen (3 put back)", "Takings"]
+  expect tab.texts(css(".takings dd")) == ["0", "0", "0 coins"]
   tab.click("Try again")
   expect tab.has_text(css(".rules"), "dashed in violet puts its brick back, up to 3 times.")
   tab.press("space")

@@ -79,14 +79,12 @@ view Takings(kiln: Kiln, sale: Sale) {
     <div>
       <dt>
         "Bricks: {@bricks.standing} standing, {@bricks.removed} removed, {@bricks.fallen} fallen"
+        if kiln.bricks_put_back > 0 { " ({kiln.bricks_put_back} put back)" }
       </dt>
       <dd>
         if sale.breakage > 0 { "−{sale.breakage}" } else { "0" }
       </dd>
     </div>
-    if kiln.bricks_put_back > 0 {
-      <div><dt>"{kiln.bricks_put_back.with_noun("brick", "bricks")} put back"</dt><dd>"0"</dd></div>
-    }
     <div class="total">
       <dt>
         if session.is_new_best { "Takings: your best yet!" } else { "Takings" }
