@@ -28,7 +28,7 @@ fn has_notch_halfway(twin: Twin, ware: Ware) -> Bool {
 
 test "a strained pot's bar fills to the notch as it crazes, and to the end as it cracks" {
   set_time_limit(120s)
-  var twin = Twin(:top_heavy), harms = Set<Condition>()
+  var twin = Twin(:kitchen_ware), harms = Set<Condition>()
   twin.play_hastily_until(game => game.kiln.wares.count(ware => ware.pot.is_warning()) >= 3)
   twin.pass_frames(1)
   while not harms.has(:cracked) {
