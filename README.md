@@ -2,7 +2,8 @@
 
 A one-button game on a 2D canvas. The firing is over, the market opens at eight, and your pots are
 still glowing behind a wall of loose bricks. A gloved hand wanders across the wall by itself.
-**Tap, click or press Space** to pull the brick beneath it. P pauses, and M mutes.
+**Tap, click or press Space** to pull the brick beneath it. H hurries the clock, P pauses, and M
+mutes.
 
 Low gaps draw cold air in and high gaps let heat out, which cools the pots between them. Once a pot
 is uncovered and down to 200°, the same press lifts it out: whole, crazed or cracked. Dots show
@@ -22,7 +23,7 @@ It's written in Stet, whose pages are experimental. It has been tried only in Ch
 
 The brief, SPEC.md, is loose, so the numbers here are this game's own choices.
 
-- A second is a minute on the clock. The game pauses when you leave its window.
+- A second is a minute on the clock, unless it's hurried. The game pauses when you leave its window.
 - A brick is supported by the floor, or by any one standing brick that it overlaps in the course
   below. Ten fallen bricks are a collapse, which ends the game. A falling brick never hits a pot.
 - Air leaves by the gaps above the average height of all the gaps, and comes in at the rest. The
@@ -61,15 +62,30 @@ The brief, SPEC.md, is loose, so the numbers here are this game's own choices.
   used, if any. A screen reader is told when a gap comes to be marked, when none is any longer, and
   when a brick has gone back. It isn't told where the hand is.
 
+**Hurrying**
+
+- The Hurry button, or H, turns hurrying on and off, in play or during a pause. Before a game, after
+  one, or while the question about giving up is showing, H does nothing. A new game is unhurried.
+- Hurrying runs the clock at four minutes a second, and the pots cool in step with it. The hand
+  keeps its usual pace. Prices, the bonus, stars and records go by the clock.
+- Hurrying changes no pot's fate: the same wall, left for the same minutes on the clock, leaves
+  every pot with the same heat, strain and condition.
+- **A pot still warns for three real seconds before it's harmed.** So for the first three seconds of
+  any warning by a pot in the kiln, the clock runs at a minute a second. Hurrying stays on, and the
+  clock then speeds up again by itself, even if the pot is still warning.
+- "×4" is beside the clock just while that's running fast, and so not during a pause or those three
+  seconds. The button shows whether hurrying is on.
+
 **The controls, the panel and the sound**
 
 - The pause button stays where it is during a pause, and carries on when it's pressed again. Start
-  over appears beside it, and asks first: a game in progress is given up only when the player has
+  over appears beside Hurry, and asks first: a game in progress is given up only when the player has
   been asked and has said so, and it saves no record. While the question is up, nothing pulls a
   brick or restarts the clock. "Keep going", or Escape, goes back to the pause.
-- One press of a key or a pointer does one thing, so working Pause, Mute or Start over never pulls a
-  brick or lifts a pot. Space works a button that was reached by the keyboard, as Enter does. A
-  click or a tap on a button leaves Space to the game, and so does choosing a firing by any means.
+- One press of a key or a pointer does one thing, so working Hurry, Pause, Mute or Start over never
+  pulls a brick, puts one back or lifts a pot. Space works a button that was reached by the
+  keyboard, as Enter does. A click or a tap on a button leaves Space to the game, and so does
+  choosing a firing by any means.
 - In any window that's at least 360 by 640, or 640 by 360, nothing that the player needs has to be
   scrolled to. In a game that's every pot's gauge, the clock, the count and the buttons. The gauges
   are shown in full if they all fit. Otherwise they lose their line of words, and then their names,
