@@ -7,6 +7,10 @@ import ./pot { Condition, ticks_per_minute }
 import ./wall { Slot }
 
 const tick_ms = 1000.0 / F64(ticks_per_minute)
+
+// Hurrying runs the clock this many times as fast.
+pub const hurry_factor = 4
+
 const first_stop = Point { x: 5.0, y: 10.5 }
 
 // What a press would act on. A brick hides any pot that's behind it, and only the marked gap
@@ -34,6 +38,7 @@ pub type Game {
   pub readonly hand: Hand,
   // This follows from the kiln. It's kept because it's slow to find, and is read in every frame.
   pub readonly marked_gap: Int?,
+  pub readonly is_hurrying: Bool = false,
   unspent_ms: F64 = 0.0,
   // The place where a press has pulled a brick or put it back, until the hand leaves it.
   just_worked: Slot? = none,
@@ -45,6 +50,8 @@ pub type Game {
   claim if @unspent_ms >= 100.0 { @kiln.ending() is not none }
 
 pub fn Game.new(firing: Firing, seed: Int) -> Game {
+  claim not result.is_hurrying
+
   kiln = Kiln(firing)
   Game { hand: Hand(first_stop, seed, lures_in(kiln)), marked_gap: kiln.marked_gap(), kiln }
 }
@@ -248,6 +255,17 @@ pub fn Game.wander(edit self, ms: F64) {
   if @just_worked is some(slot) and not area_of(slot).has(@hand.position()) { @just_worked = none }
 }
 
+pub fn Game.toggle_hurry(edit self) {
+  // It pulls no brick, puts none back and lifts no pot.
+  claim identical(self, Game { ..old self, is_hurrying: not old @is_hurrying })
+
+  @is_hurrying = not @is_hurrying
+}
+
+pub fn Game.is_running_fast(self) -> Bool {
+  @is_hurrying and @kiln.ending() is none and not @kiln.has_new_warning()
+}
+
 // Whether a frame took no more than a tenth of a second.
 pub spec fn is_brief(ms: F64) -> Bool { not (ms > 100.0) }
 
@@ -258,10 +276,14 @@ pub fn Game.advance(edit self, ms: F64) -> List<Event> {
     @just_worked == still_beneath(old @just_worked, @hand.position())
   }
 
-  // A frame of up to a tenth of a second is at most two ticks. So any pot that it harms had been
-  // warning for all but the last tick of its three seconds when the frame before was drawn.
+  // A frame of up to a tenth of a second is at most two ticks, or eight while the clock runs fast.
+  // Either way, any pot that it harms had been warning for all but the last tick of its three
+  // seconds when the frame before was drawn.
   claim @kiln.wares.size == old @kiln.wares.size
-  claim if is_brief(ms) { 0 <= old @kiln.ticks_left - @kiln.ticks_left <= 2 }
+  claim if is_brief(ms) {
+    0 <= old @kiln.ticks_left - @kiln.ticks_left <= if old @is_running_fast() { 8 } else { 2 }
+  }
+
   claim every i, was in old @kiln.wares {
     if is_brief(ms) and @kiln.wares[i].pot.condition != was.pot.condition {
       was.pot.is_warning() and was.pot.warned_ticks >= 29
@@ -273,38 +295,52 @@ pub fn Game.advance(edit self, ms: F64) -> List<Event> {
 
   if @kiln.ending() is not none { return [] }
   @wander(ms)
-  @unspent_ms += ms
-  has_ticked = @unspent_ms >= tick_ms
+  ticks_left = copy @kiln.ticks_left
+  rounds = if @is_running_fast() { hurry_factor } else { 1 }
   var events = List<Event>()
-  while @unspent_ms >= tick_ms and @kiln.ending() is none {
-    spec ticks = old @kiln.ticks_left - @kiln.ticks_left
 
-    invariant ticks >= 0 and @kiln.wares.size == old @kiln.wares.size
+  // To hurry, the clock is given the same time several times over, until a warning begins.
+  for _ in 0..rounds {
+    events.append(run_clock(edit @kiln, edit @unspent_ms, ms))
+    if @kiln.has_new_warning() { break }
+  }
+
+  if @kiln.ticks_left < ticks_left {
+    @marked_gap = @kiln.marked_gap()
+
+    // This waits for a tick, so as to come with the pot's warning and not be cut short by it.
+    events.append(@news_of_mark())
+  }
+
+  events
+}
+
+// Spends `ms` on ticks at the usual pace, and keeps what's left over for the next time.
+fn run_clock(edit kiln: Kiln, edit unspent_ms: F64, ms: F64) -> List<Event> {
+  unspent_ms += ms
+  var events = List<Event>()
+  while unspent_ms >= tick_ms and kiln.ending() is none {
+    spec ticks = old kiln.ticks_left - kiln.ticks_left
+
+    invariant ticks >= 0 and kiln.wares.size == old kiln.wares.size
     invariant if is_brief(ms) {
       ticks <= 2
-        and (ticks < 2 or not (@unspent_ms > 3.0))
-        and (ticks < 1 or not (@unspent_ms > 102.0))
-        and not (@unspent_ms > 201.0)
+        and (ticks < 2 or not (unspent_ms > 3.0))
+        and (ticks < 1 or not (unspent_ms > 102.0))
+        and not (unspent_ms > 201.0)
     }
 
-    invariant every i, was in old @kiln.wares {
-      pot = @kiln.wares[i].pot
+    invariant every i, was in old kiln.wares {
+      pot = kiln.wares[i].pot
       pot.warned_ticks <= was.pot.warned_ticks + ticks
         and (pot.condition == was.pot.condition
           or (was.pot.condition != :cracked and was.pot.warned_ticks + ticks > 30))
     }
 
-    invariant every i, was in old @kiln.wares { has_only_aged(was, @kiln.wares[i]) }
+    invariant every i, was in old kiln.wares { has_only_aged(was, kiln.wares[i]) }
 
-    @unspent_ms -= tick_ms
-    events.append(tick(edit @kiln))
-  }
-
-  if has_ticked {
-    @marked_gap = @kiln.marked_gap()
-
-    // This waits for a tick, so as to come with the pot's warning and not be cut short by it.
-    events.append(@news_of_mark())
+    unspent_ms -= tick_ms
+    events.append(tick(edit kiln))
   }
 
   events

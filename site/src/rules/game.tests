@@ -1,3 +1,4 @@
+import random
 import ./helpers { brick_at, counts, kiln_without, lower_to, nth_brick, pass_minutes, pull_all }
 
 fn game_at(kiln: Kiln, x: F64, y: F64) -> Game {
@@ -200,4 +201,107 @@ test "after a brick has gone back, the mark is news only if there's another" {
   game = game_at(kiln_without(:great_fair, [(2, 4), (5, 2), (10, 4)]), 0.0, 0.0)
   _ = game.advance(100.0)
   expect press_at(edit game, nth_brick(5, 2)) == [:put_back(nth_brick(5, 2)), :marked]
+}
+
+fn hurried(take game: Game) -> Game {
+  game.toggle_hurry()
+  game
+}
+
+// Returns how many ticks the clock moves on by, in this many frames.
+fn pass_frames(edit game: Game, frames: Int, ms: F64) -> Int {
+  before = copy game.kiln.ticks_left
+  for _ in 0..frames { _ = game.advance(ms) }
+  before - game.kiln.ticks_left
+}
+
+test "hurried, the clock runs four minutes a second at any frame rate, and the hand as usual" {
+  frames = each(10, 25, 125)
+  var game = hurried(Game(:great_fair, 1)), unhurried = Game(:great_fair, 1)
+  expect pass_frames(edit game, frames * 5, 1000.0 / F64(frames)) == 200
+  expect pass_frames(edit unhurried, frames * 5, 1000.0 / F64(frames)) == 50
+  expect game.hand.position() == unhurried.hand.position()
+  expect game.hand.route == unhurried.hand.route
+}
+
+test "turning hurrying on and off between ticks neither gains time nor loses any" {
+  var game = Game(:first_light, 1)
+  for _ in 0..200 {
+    _ = game.advance(70.0)
+    game.toggle_hurry()
+  }
+
+  // That's seven seconds at each pace.
+  expect game.kiln.ticks_left == 1200 - 70 - 280
+}
+
+test "hurrying stops at the market bell" {
+  var game = hurried(Game(:overslept, 1))
+  expect pass_frames(edit game, 300, 90.0) == 1000 and not game.is_running_fast()
+}
+
+test "a hurried clock slows for the first three seconds of a warning, and no longer" {
+  var game = hurried(game_at(kiln_without(:top_heavy, [(11, 1), (1, 3)]), 0.0, 0.0))
+  expect game.is_running_fast() and game.advance(100.0) == [:warned(0), :marked]
+  expect game.is_hurrying and not game.is_running_fast()
+  expect pass_frames(edit game, 29, 100.0) == 29 and game.kiln.wares[0].pot.condition == :whole
+  expect game.advance(100.0) == [:harmed(0, :crazed)] and game.is_running_fast()
+  expect pass_frames(edit game, 10, 100.0) == 40 and game.kiln.wares[0].pot.condition == :cracked
+}
+
+test "a hurried clock speeds up as soon as a short warning has passed" {
+  var game = hurried(game_at(kiln_without(:top_heavy, [(11, 1), (1, 3)]), 0.0, 0.0))
+  expect pass_frames(edit game, 5, 100.0) == 5
+  expect press_at(edit game, nth_brick(1, 3)) == [:put_back(nth_brick(1, 3))]
+  expect pass_frames(edit game, 10, 100.0) == 10 and pass_frames(edit game, 10, 100.0) == 40
+}
+
+test "a pot that's lifted out in its first seconds of warning doesn't hold the clock back" {
+  urn = 3
+  var kiln = kiln_without(:great_fair, [(11, 2), (5, 2)])
+  while kiln.wares[urn].pot.degrees() > 202 { kiln.tick() }
+  lower_to(edit kiln, 0)
+  while not kiln.can_lift(urn) { kiln.tick() }
+  var game = hurried(game_at(kiln, 5.5, 5.5))
+  expect not game.is_running_fast() and game.press() == [:lifted(urn)]
+
+  // By now the other pots have had their three seconds.
+  _ = game.advance(3000.0)
+  expect game.kiln.wares[urn].pot.is_newly_warning() and game.is_running_fast()
+}
+
+// Plays in uneven frames, and works Hurry and presses at random. Beside it is a kiln that's only
+// given the same presses and the same minutes, and a stopwatch for each pot's warning.
+test "hurrying changes no pot's fate, and none is harmed without three real seconds of warning" (
+  firing: Firing,
+  seed: u32,
+) {
+  var game = hurried(Game(firing, seed)), plain = Kiln(firing), rng = random.new(seed)
+  var warned_ms = plain.wares.map(_ => 0)
+  while game.kiln.ending() is none {
+    if rng.below(if game.is_hurrying { 60 } else { 10 }) == 0 { game.toggle_hurry() }
+    if rng.below(10) == 0 {
+      for event in game.press() {
+        match event {
+          :pulled(brick) => plain.pull(brick)
+          :put_back(brick) => plain.put_back(brick)
+          :lifted(ware) => plain.lift(ware)
+          else => {}
+        }
+      }
+    }
+
+    ms = 1 + rng.below(100)
+    for i, ware in plain.wares {
+      warned_ms[i] = if ware.pot.is_warning() { warned_ms[i] + ms } else { 0 }
+    }
+
+    for event in game.advance(F64(ms)) {
+      // A warning is first drawn at the end of the frame in which it began.
+      if event is :harmed(ware, _) { expect warned_ms[ware] > 3000 - 100 }
+    }
+
+    while plain.ticks_left > game.kiln.ticks_left { plain.tick() }
+    expect game.kiln.wares == plain.wares
+  }
 }

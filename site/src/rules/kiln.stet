@@ -103,6 +103,11 @@ pub fn Kiln.pace(self, index: Int) -> Int {
   pace(@wares[index].pot.thickness, @loss(index))
 }
 
+// A pot that's lifted out keeps its strain, but has nothing left to be warned of.
+pub fn Kiln.has_new_warning(self) -> Bool {
+  @wares.any(ware => not ware.is_out and ware.pot.is_newly_warning())
+}
+
 pub fn Kiln.bricks_in_front(self, index: Int) -> Int {
   @wall.bricks.count(brick => brick.fate == :standing and @wares[index].is_behind(brick.slot))
 }

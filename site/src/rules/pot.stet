@@ -16,6 +16,9 @@ pub const cracking_strain = 1200
 const most_strain_per_tick = 20
 const relief_per_tick = 10
 
+// No pot can craze until it has warned for this long.
+const least_warning_ticks = crazing_strain / most_strain_per_tick
+
 pub type Millimeters = Int where 2 <= it <= 16
 pub type Heat = Int where air_heat <= it <= 1300 * degree
 pub type Strain = Int where 0 <= it <= cracking_strain
@@ -62,6 +65,9 @@ pub fn Pot.is_warning(self) -> Bool {
 
   @strain > 0 and @condition != :cracked
 }
+
+// Whether the pot is still owed some of the three seconds of warning that come before any harm.
+pub fn Pot.is_newly_warning(self) -> Bool { @is_warning() and @warned_ticks <= least_warning_ticks }
 
 // The heat that the pot would lose in the next tick. A thick pot holds on to its heat longer.
 pub fn Pot.loss(self, exposure: Exposure) -> Int {
