@@ -99,9 +99,10 @@ dialog.results { width: min(46rem, 100vw - 1.5rem); max-width: none }
 
 /* The gauges */
 
-.clock { display: grid; grid-template-columns: auto 1fr; align-items: baseline; gap: 0.35rem }
+.clock { display: grid; grid-template-columns: auto auto 1fr; align-items: baseline; row-gap: 0.35rem }
 .clock strong { font: 2rem/1 var(--font-heading); font-variant-numeric: lining-nums tabular-nums }
-.clock span { justify-self: end; color: var(--faint) }
+.clock .speed { margin-left: 0.35rem; color: var(--ember); line-height: 1 }
+.clock span { grid-column: 3; justify-self: end; color: var(--faint) }
 .clock progress { grid-column: 1 / -1; width: 100% }
 .clock.late :is(strong, span) { color: var(--cracked) }
 

@@ -22,10 +22,11 @@ claim before Game.advance(_, ms) { is_brief(ms) }
 claim before session.give_up() { dialog.confirm returned true }
 claim never uses session.set_up except [session.choose, session.give_up]
 
-type Shortcut = press | pause | mute
+type Shortcut = press | hurry | pause | mute
 
 live commands: List<shortcuts.Command<Shortcut>> = [
   shortcuts.Command { id: :press, label: "Pull", keys: "space" },
+  shortcuts.Command { id: :hurry, label: "Hurry", keys: "h" },
   shortcuts.Command { id: :pause, label: "Pause", keys: "p" },
   shortcuts.Command { id: :mute, label: "Mute", keys: "m" },
 ]
@@ -33,6 +34,7 @@ live commands: List<shortcuts.Command<Shortcut>> = [
 fn run(shortcut: Shortcut) {
   match shortcut {
     :press => session.press()
+    :hurry => session.toggle_hurry()
     :pause => session.toggle_pause()
     :mute => sound.toggle()
   }
@@ -57,7 +59,7 @@ view Page() {
           <shortcuts.Sheet commands={@commands} class="keys"/>
         </div>
       } else {
-        <MarketClock kiln={session.game.kiln}/>
+        <MarketClock kiln={session.game.kiln} is_fast={session.is_clock_fast}/>
         <div class="details gauges" style.--pots={session.game.kiln.wares.size}>
           <WareList kiln={session.game.kiln}/>
         </div>
@@ -84,6 +86,12 @@ view Heading() {
       />
     }
     if session.phase == :playing or session.is_paused {
+      <IconButton
+        label="Hurry"
+        icon={icons.fast_forward}
+        aria-pressed={session.game.is_hurrying}
+        on.click={session.toggle_hurry()}
+      />
       <IconButton
         label="Pause"
         icon={if session.is_paused { icons.play } else { icons.pause }}

@@ -99,7 +99,7 @@ test "a change in the page's visibility pauses the game, even with no loss of fo
 test "leaving the window pauses the game, though the page is still in view" {
   tab = open_game()
   tab.press("space")
-  for _ in ["Pause", "Mute", "Pull"] { tab.press("tab") }
+  for _ in ["Hurry", "Pause", "Mute", "Pull"] { tab.press("tab") }
   wait(1500ms)
   expect tab.is_focused(css("#press")) and not tab.is_visible("Paused") and clock(tab)[0] == "6:01"
 

@@ -92,7 +92,7 @@ test "giving up goes back to the first screen, and saves no record" {
 test "Space works the button that was tabbed to, and pulls nothing" {
   tab = open_game()
   tab.press("space")
-  tab.press("tab")
+  for _ in ["Hurry", "Pause"] { tab.press("tab") }
   expect tab.is_focused("Pause")
   tab.press("space")
   expect tab.is_visible("Paused") and tally(tab)[0] == "67"
@@ -158,7 +158,9 @@ test "a held key works a button once, and only the one that it went down on" {
   tab.key_repeat(key)
   tab.key_up(key)
   expect tally(tab)[1] == "1" and tab.attribute("Mute", "aria-pressed") == "false"
-  for (button, sign) in [("Pause", "Paused"), ("Start over", question)] {
+  hurrying = css("[aria-label=Hurry][aria-pressed=true]")
+  signs: List<(Text, Text)> = [("Pause", "Paused"), ("Hurry", hurrying), ("Start over", question)]
+  for (button, sign) in signs {
     tab.press("shift+tab")
     expect tab.is_focused(button)
     tab.key_down(key)

@@ -1,13 +1,15 @@
 // The figures that the player watches: the clock, each pot and the count of bricks.
 import ./portrait { Portrait }
+import ./rules/game { hurry_factor }
 import ./rules/kiln { Kiln, collapse_at }
 import ./words { clock_time, ware_status }
 
-pub view MarketClock(kiln: Kiln) {
+pub view MarketClock(kiln: Kiln, is_fast: Bool) {
   live minutes_left = kiln.minutes_left()
 
   <div class="clock" class.late={@minutes_left <= 15}>
     <strong>{clock_time(@minutes_left)}</strong>
+    if is_fast { <b class="speed">"×{hurry_factor}"</b> }
     <span>"{@minutes_left} min to market"</span>
     <progress
       aria-label="Time used"

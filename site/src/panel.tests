@@ -45,7 +45,7 @@ fn hidden_in_game(tab: BrowserTab, window: BoundingBox, pots: Int) -> List<Text>
   controls: List<Str> = [".details", ".clock", ".tally", ".put-backs", ".panel > header", "#press"]
   not_within(tab, tab.bounding_box(css(".details")), gauges, pots)
     + not_within(tab, window, controls, 1)
-    + not_within(tab, window, ["header button"], if tab.is_visible("Paused") { 3 } else { 2 })
+    + not_within(tab, window, ["header button"], if tab.is_visible("Paused") { 4 } else { 3 })
 }
 
 fn hidden_before_game(tab: BrowserTab, window: BoundingBox) -> List<Text> {

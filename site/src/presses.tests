@@ -12,6 +12,7 @@ with test_tabs, Seeds = KnownSeed {}
 // These are in the order of the Tab key.
 table Button | selector: Str {
   start_over | "[aria-label='Start over']"
+  hurry      | "[aria-label=Hurry]"
   pause      | "[aria-label=Pause]"
   mute       | "[aria-label=Mute]"
   pull       | "#press"
@@ -31,7 +32,7 @@ data Model {
 fn Model.offers(self, button: Button) -> Bool {
   match button {
     :start_over => @screen == :paused
-    :pause => @screen is :playing | :paused
+    :hurry | :pause => @screen is :playing | :paused
     :mute | :pull => @screen != :question
   }
 }
@@ -40,6 +41,7 @@ fn Model.work(edit self, button: Button) {
   if not @offers(button) { return }
   match button {
     :start_over => @screen = :question
+    :hurry => @game.toggle_hurry()
     :pause => @screen = if @screen == :paused { :playing } else { :paused }
     :mute => @is_muted = not @is_muted
     :pull => if @screen == :playing { _ = @game.press() } else { @screen = :playing }
@@ -53,6 +55,7 @@ fn Model.press_key(edit self, key: Str) {
     "space" | "enter" | "escape" if @screen == :question => @screen = :paused
     "space" => @work(if @was_tabbed_to { @focus else :pull } else { :pull })
     "enter" => if @focus is some(button) { @work(copy button) }
+    "h" => @work(:hurry)
     "p" => @work(:pause)
     "m" => @work(:mute)
     else => {}
@@ -66,7 +69,7 @@ fn Model.reach(edit self, button: Button?, was_tabbed_to: Bool) {
 
 // Space is the key that matters most, so it's drawn most often.
 fn Model.possible_steps(self) -> List<Step> {
-  keys: List<Str> = ["space", "space", "space", "space", "enter", "escape", "p", "m"]
+  keys: List<Str> = ["space", "space", "space", "space", "enter", "escape", "h", "p", "m"]
   var steps = keys.map(key => Step.key(key))
   steps.push(if @screen == :question { :give_up } else { :click_kiln })
   for button in Button.all.filter(button => @offers(button)) {
@@ -147,6 +150,8 @@ test "each press of a key or a pointer does its one thing, whatever came before"
     expect (step, screen_of(tab), is_muted) == (step, model.screen, model.is_muted)
     if model.screen == :first { continue }
     expect (step, tally(tab)[1]) == (step, "{model.game.kiln.wall.tally().removed}")
+    is_hurrying = tab.attribute(css(Button.hurry.selector), "aria-pressed") == "true"
+    expect (step, is_hurrying) == (step, model.game.is_hurrying)
     expect tab.texts(css(".clock strong")) == [clock_time(model.game.kiln.minutes_left())]
   }
 }

@@ -30,6 +30,7 @@ pub var is_new_best = false
 
 pub live forecast = @game.forecast()
 pub live is_paused = @phase is :paused | :asking
+pub live is_clock_fast = @phase == :playing and @game.is_running_fast()
 
 // A result is saved as its game leaves play, so one that has ended is never paused or running.
 tested claim (@game.kiln.ending() is not none) == (@phase is :settling | :over)
@@ -50,6 +51,13 @@ pub fn pause() {
 
 pub fn toggle_pause() {
   if @phase == :paused { @phase = :playing } else { pause() }
+}
+
+pub fn toggle_hurry() {
+  claim identical(@game.kiln, old @game.kiln) and @phase == old @phase
+  claim (@game.is_hurrying != old @game.is_hurrying) == (@phase is :playing | :paused)
+
+  if @phase is :playing | :paused { @game.toggle_hurry() }
 }
 
 pub action ask_to_start_over() {

@@ -67,6 +67,6 @@ test "while it's suspended, each tap, click or key anywhere asks again, and the 
 
   expect tab.is_visible("Paused") and tally(tab) == ["66", "1", "0 of 10"]
   expect tab.texts(css(".clock strong")) == ["6:02"] and tab.count(css("[role=alert] *")) == 0
-  for target in ["Start over", "Give up"] { expect_to_ask(tab, way, target) }
+  for target in ["Hurry", "Start over", "Give up"] { expect_to_ask(tab, way, target) }
   expect tab.is_visible("Start unbricking")
 }

@@ -1,4 +1,5 @@
-// The picture. Its backdrop has a canvas of its own, since that needs painting only once a second.
+// The picture. Its backdrop has a canvas of its own, since that needs painting only as the clock's
+// minute changes.
 import browser
 import ./picture/scene { draw_backdrop, draw_scene }
 import ./session
