@@ -65,6 +65,9 @@ body { background: var(--soot) }
 .panel > header { display: flex; align-items: center; min-height: 2.25rem }
 .panel > header > button { flex: none }
 
+/* A pressed button is only shaded, as one beneath the pointer is, and Hurry's icon doesn't change. */
+#hurry[aria-pressed="true"] svg { color: var(--ember); fill: var(--ember) }
+
 /* The title can't grow taller, so nothing moves when Start over appears beside it. */
 .panel h1 {
   flex: 1;
@@ -79,7 +82,7 @@ body { background: var(--soot) }
 .panel p { margin: 0 }
 .details { position: relative; flex: 1; min-height: 0; overflow-y: auto; container-type: size }
 
-.keys { display: flex; gap: 1.25rem; margin: 0.9rem 0 0.1rem; color: var(--faint) }
+.keys { display: flex; flex-wrap: wrap; gap: 0.3rem 1.25rem; margin: 0.9rem 0 0.1rem; color: var(--faint) }
 .keys > div { gap: 0.5rem; padding: 0; border: 0 }
 
 #press {
@@ -194,9 +197,10 @@ dialog.results { width: min(46rem, 100vw - 1.5rem); max-width: none }
 
 @media (max-width: 480px) and (max-height: 480px) {
   .panel { padding-inline: 0.5rem }
+  .panel > header > button { min-width: 0; max-width: 25% }
   .panel h1, #press { font-size: 0.95rem }
   .panel h1 { max-height: 2.2rem; line-height: 1.1rem; white-space: normal }
-  .clock span { font-size: 0.78rem }
+  .clock :is(.speed, span) { font-size: 0.78rem }
   .counts .tally > div { display: block }
 }
 

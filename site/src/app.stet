@@ -87,6 +87,7 @@ view Heading() {
     }
     if session.phase == :playing or session.is_paused {
       <IconButton
+        id="hurry"
         label="Hurry"
         icon={icons.fast_forward}
         aria-pressed={session.game.is_hurrying}

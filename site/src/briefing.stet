@@ -1,6 +1,7 @@
 // What the panel shows before the clock starts: how to play, and the choice of firing.
 import icons { Icon }
 import ./rules/firings { Firing, advice }
+import ./rules/game { hurry_factor }
 import ./rules/kiln { collapse_at, most_put_back }
 import ./rules/pot { degree, handling_heat }
 import ./rules/records { Best }
@@ -63,6 +64,10 @@ pub view Briefing() {
     <li>
       <Icon name={icons.hand}/>
       "Once a pot is uncovered and down to {handling_heat / degree}°, a press lifts it out."
+    </li>
+    <li>
+      <Icon name={icons.fast_forward}/>
+      "Hurry runs the clock {hurry_factor} times as fast, except for the first three seconds of a pot's warning."
     </li>
   </ul>
 }

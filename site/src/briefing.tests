@@ -13,6 +13,12 @@ test "choosing a firing packs its pots and sets its clock" {
   expect tab.texts(css(".wares .degrees")) == ["860°", "860°", "860°", "860°", "860°"]
 }
 
+test "the first screen lists the keys" {
+  tab = open_game()
+  expect tab.texts(css(".keys dt")) == ["Pull", "Hurry", "Pause", "Mute"]
+  expect tab.texts(css(".keys dd")) == ["Space", "H", "P", "M"]
+}
+
 test "the page opens on the first firing that has no star, and shows the records" {
   tab = open_game()
   tab.store(:local, "records", `{"bests":{"first_light":{"coins":71,"stars":2}}}`)

@@ -1,4 +1,4 @@
-import test_tabs { BrowserTab, css, wait }
+import test_tabs { BrowserTab, css, open_blank_tab, wait }
 import ./driving { course_pixels, open_game }
 
 with test_tabs
@@ -26,7 +26,8 @@ test "in a window of any shape, the kiln, the clock, the count and the buttons a
   tab.click("The great fair")
   tab.press("space")
   targets: List<Text> = [
-    css("#kiln"), "Pause", "Mute", css(".clock"), css(".tally"), css(".put-backs"), css("#press"),
+    css("#kiln"), "Hurry", "Pause", "Mute", css(".clock"), css(".tally"), css(".put-backs"),
+    css("#press"),
   ]
   for width in widths {
     for height in heights {
@@ -42,7 +43,9 @@ test "in a window of any shape, a pause moves no button, and Start over has a pl
   set_time_limit(240s)
   tab = open_game()
   tab.press("space")
-  buttons: List<Text> = [css("[aria-label=Mute]"), css("#press"), css("[aria-label=Pause]")]
+  buttons: List<Text> = [
+    css("[aria-label=Mute]"), css("#press"), css("[aria-label=Pause]"), css("[aria-label=Hurry]"),
+  ]
   for width in widths {
     for height in heights {
       tab.resize(width, height)
@@ -54,6 +57,27 @@ test "in a window of any shape, a pause moves no button, and Start over has a pl
       expect (width, height, buttons.map(button => tab.bounding_box(button)))
         == (width, height, places)
       tab.press("p")
+    }
+  }
+}
+
+test "in a small window, neither hurrying nor pausing moves a button or takes it out of the panel" {
+  set_time_limit(120s)
+  tab = open_blank_tab()
+  if each(false, true) { tab.add_touch_screen() }
+  tab.visit("/")
+  tab.set_frame_rate(1)
+  tab.click("The great fair")
+  tab.press("space")
+  fixed = css("header button:not([aria-label='Start over']), .clock, .details, #press, #kiln")
+  for (width, height) in [(320, 256), (320, 481), (390, 380), (360, 640), (640, 360)] {
+    tab.resize(width, height)
+    places = tab.bounding_boxes(fixed)
+    for key in ["h", "p", "h", "p"] {
+      tab.press(key)
+      expect (width, height, key, tab.bounding_boxes(fixed)) == (width, height, key, places)
+      expect not tab.overflows_horizontally(css(".panel > header"))
+      expect not tab.overflows_horizontally(css(".clock"))
     }
   }
 }

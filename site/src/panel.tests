@@ -55,7 +55,7 @@ fn hidden_before_game(tab: BrowserTab, window: BoundingBox) -> List<Text> {
     + not_within(tab, window, [".details", "#press"], 1)
 }
 
-test "all of The great fair's gauges are in view, in play and paused, beside as large a kiln" {
+test "all of The great fair's gauges are in view, in play, hurried and paused, beside as large a kiln" {
   set_time_limit(120s)
   tab = open_with_records(each(false, true))
   tab.click("The great fair")
@@ -65,11 +65,13 @@ test "all of The great fair's gauges are in view, in play and paused, beside as 
   courses = [17.2, 20.0, 18.1, 29.1, 34.2]
   for i, (width, height) in ticket_sizes {
     tab.resize(width, height)
-    for _ in ["in play", "paused"] {
+
+    // It's in play, then hurried, then paused as well, and then only paused.
+    for key in ["h", "p", "h", "p"] {
       expect (width, height, hidden_in_game(tab, window_of(width, height), 7))
         == (width, height, [])
       expect course_pixels(tab) >= courses[i]
-      tab.press("p")
+      tab.press(key)
     }
   }
 }
@@ -137,6 +139,7 @@ test "in a window of any shape, the first screen shows the choice, and that ther
     expect not tab.overflows_horizontally(css("label"))
     tab.scroll_by(css(".details"), 0.0, 2000.0)
     expect is_within(tab.bounding_box(css(".keys")), tab.bounding_box(css(".details")))
+    expect not_within(tab, tab.bounding_box(css(".details")), [".keys > div"], 4) == []
     tab.scroll_by(css(".details"), 0.0, -2000.0)
   }
 }
