@@ -3,7 +3,7 @@ import ./firings { Firing, Piece }
 import ./geometry { Point, area_of }
 import ./hand { Hand, Lure }
 import ./kiln { Forecast, Kiln, Ware, has_only_aged }
-import ./pot { Condition, ticks_per_minute }
+import ./pot { Condition, cooled_for, ticks_add_up, ticks_per_minute }
 import ./wall { Slot }
 
 const tick_ms = 1000.0 / F64(ticks_per_minute)
@@ -263,6 +263,12 @@ pub fn Game.toggle_hurry(edit self) {
 }
 
 pub fn Game.is_running_fast(self) -> Bool {
+  spec is_warning_owed = any ware in @kiln.wares {
+    not ware.is_out and ware.pot.condition != :cracked and 1 <= ware.pot.warned_ticks <= 30
+  }
+
+  claim result == (@is_hurrying and @kiln.ending() is none and not is_warning_owed)
+
   @is_hurrying and @kiln.ending() is none and not @kiln.has_new_warning()
 }
 
@@ -290,8 +296,22 @@ pub fn Game.advance(edit self, ms: F64) -> List<Event> {
     }
   }
 
-  claim @kiln.firing == old @kiln.firing
+  claim @kiln.firing == old @kiln.firing and @is_hurrying == old @is_hurrying
   claim every i, was in old @kiln.wares { has_only_aged(was, @kiln.wares[i]) }
+
+  // Hurrying changes no pot's fate, which follows from the wall and the clock alone.
+  claim every i, was in old @kiln.wares {
+    air = (old @kiln).draft.exposure(was.piece.area())
+    was.is_out
+      or @kiln.wares[i].pot == cooled_for(was.pot, air, old @kiln.ticks_left - @kiln.ticks_left)
+  }
+
+  // Nor does it use up a warning, even in the frame where that begins.
+  claim every i, was in old @kiln.wares {
+    if is_brief(ms) and was.pot.warned_ticks < 29 and @kiln.wares[i].pot.is_warning() {
+      @kiln.wares[i].pot.warned_ticks <= was.pot.warned_ticks + 2
+    }
+  }
 
   if @kiln.ending() is not none { return [] }
   @wander(ms)
@@ -300,8 +320,46 @@ pub fn Game.advance(edit self, ms: F64) -> List<Event> {
   var events = List<Event>()
 
   // To hurry, the clock is given the same time several times over, until a warning begins.
-  for _ in 0..rounds {
+  for round in 0..rounds {
+    spec start = old @kiln
+    spec ticks = start.ticks_left - @kiln.ticks_left
+
+    invariant ticks >= 0 and @kiln.wares.size == start.wares.size
+    invariant @kiln.wall == start.wall and identical(@kiln.draft, start.draft)
+    invariant every i, was in start.wares {
+      was.is_out
+        or @kiln.wares[i].pot == cooled_for(was.pot, start.draft.exposure(was.piece.area()), ticks)
+    }
+
+    invariant @kiln.firing == start.firing and @kiln.bricks_put_back == start.bricks_put_back
+    invariant every i, was in start.wares { has_only_aged(was, @kiln.wares[i]) }
+    invariant if @unspent_ms >= 100.0 { @kiln.ending() is not none }
+    invariant if ticks == 0 { identical(@kiln, start) }
+    invariant if round == 0 { ticks == 0 } else { not @kiln.has_new_warning() }
+    invariant if is_brief(ms) { ticks <= 2 * round }
+    invariant every i, was in start.wares {
+      pot = @kiln.wares[i].pot
+      if is_brief(ms) and was.pot.warned_ticks < 29 {
+        pot.condition == was.pot.condition
+          and (not pot.is_warning() or pot.warned_ticks <= was.pot.warned_ticks + 2)
+      }
+    }
+
+    spec before = @kiln
     events.append(run_clock(edit @kiln, edit @unspent_ms, ms))
+    prove every i, was in start.wares {
+      air = start.draft.exposure(was.piece.area())
+      was.is_out
+        or @kiln.wares[i].pot == cooled_for(was.pot, air, start.ticks_left - @kiln.ticks_left)
+    } by {
+      ticks_add_up(
+        was.pot,
+        start.draft.exposure(was.piece.area()),
+        ticks,
+        before.ticks_left - @kiln.ticks_left,
+      )
+    }
+
     if @kiln.has_new_warning() { break }
   }
 
@@ -317,12 +375,41 @@ pub fn Game.advance(edit self, ms: F64) -> List<Event> {
 
 // Spends `ms` on ticks at the usual pace, and keeps what's left over for the next time.
 fn run_clock(edit kiln: Kiln, edit unspent_ms: F64, ms: F64) -> List<Event> {
+  proved require if unspent_ms >= 100.0 { kiln.ending() is not none }
+  claim if unspent_ms >= 100.0 { kiln.ending() is not none }
+  claim kiln.ticks_left <= old kiln.ticks_left and kiln.wares.size == old kiln.wares.size
+  claim kiln.wall == old kiln.wall and identical(kiln.draft, old kiln.draft)
+  claim every i, was in old kiln.wares {
+    air = (old kiln).draft.exposure(was.piece.area())
+    was.is_out
+      or kiln.wares[i].pot == cooled_for(was.pot, air, old kiln.ticks_left - kiln.ticks_left)
+  }
+
+  claim kiln.firing == old kiln.firing and kiln.bricks_put_back == old kiln.bricks_put_back
+  claim if kiln.ticks_left == old kiln.ticks_left { identical(kiln, old kiln) }
+  claim if is_brief(ms) { old kiln.ticks_left - kiln.ticks_left <= 2 }
+  claim every i, was in old kiln.wares { has_only_aged(was, kiln.wares[i]) }
+  claim every i, was in old kiln.wares {
+    pot = kiln.wares[i].pot
+    if is_brief(ms) {
+      pot.warned_ticks <= was.pot.warned_ticks + 2
+        and (pot.condition == was.pot.condition or was.pot.warned_ticks >= 29)
+    }
+  }
+
+  if kiln.ending() is not none { return [] }
   unspent_ms += ms
   var events = List<Event>()
   while unspent_ms >= tick_ms and kiln.ending() is none {
     spec ticks = old kiln.ticks_left - kiln.ticks_left
 
     invariant ticks >= 0 and kiln.wares.size == old kiln.wares.size
+    invariant every i, was in old kiln.wares {
+      air = (old kiln).draft.exposure(was.piece.area())
+      was.is_out or kiln.wares[i].pot == cooled_for(was.pot, air, ticks)
+    }
+
+    invariant if ticks == 0 { identical(kiln, old kiln) }
     invariant if is_brief(ms) {
       ticks <= 2
         and (ticks < 2 or not (unspent_ms > 3.0))
@@ -356,6 +443,12 @@ fn Game.news_of_mark(edit self) -> List<Event> {
 }
 
 fn tick(edit kiln: Kiln) -> List<Event> {
+  claim kiln.ticks_left == old kiln.ticks_left - 1 and kiln.wares.size == old kiln.wares.size
+  claim kiln.wall == old kiln.wall
+  claim every i, was in old kiln.wares {
+    was.is_out or kiln.wares[i].pot == was.pot.cooled((old kiln).draft.exposure(was.piece.area()))
+  }
+
   before = kiln.wares.map(ware => ware.pot)
   kiln.tick()
   var events = List<Event>()

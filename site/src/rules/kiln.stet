@@ -256,7 +256,7 @@ pub fn Kiln.tick(edit self) {
 
   // Each pot inside is cooled once, by the air that reaches its own place through this wall.
   claim every i, was in old @wares {
-    exposure = draft_through(@wall).exposure(was.piece.area())
+    exposure = @draft.exposure(was.piece.area())
     @wares[i] == if was.is_out { was } else { Ware { ..was, pot: was.pot.cooled(exposure) } }
   }
 

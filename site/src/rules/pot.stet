@@ -39,6 +39,8 @@ pub type Pot {
 }
   claim @strain <= @warned_ticks * most_strain_per_tick
   claim (@warned_ticks == 0) == (@strain == 0)
+  // Strain costs heat, so no warning lasts long enough to overflow its count.
+  claim @warned_ticks + @strain <= (most_strain_per_tick + 1) * (1300 * degree - @heat)
   // No pot is whole once its strain is past halfway, or uncracked once it's at the end.
   claim if 2 * @strain > cracking_strain { @condition != :whole }
   claim if @strain == cracking_strain { @condition == :cracked }
@@ -157,7 +159,24 @@ pub fn Pot.cool(edit self, exposure: Exposure) {
 
 // The pot as it would be a tick later. Claims use this, since they can't call a method that edits.
 pub fn Pot.cooled(self, exposure: Exposure) -> Pot {
+  claim never panics
+
   var pot = copy self
   pot.cool(exposure)
   pot
+}
+
+// The pot as it would be after this many ticks in the same air.
+pub spec fn cooled_for(pot: Pot, exposure: Exposure, ticks: Int) -> Pot {
+  if ticks <= 0 { pot } else { cooled_for(pot, exposure, ticks - 1).cooled(exposure) }
+}
+
+// It makes no difference how those ticks are shared out among frames.
+pub proof fn ticks_add_up(pot: Pot, exposure: Exposure, first: Int, then: Int) {
+  require first >= 0 and then >= 0
+
+  claim cooled_for(cooled_for(pot, exposure, first), exposure, then)
+    == cooled_for(pot, exposure, first + then)
+
+  if then > 0 { ticks_add_up(pot, exposure, first, then - 1) }
 }
