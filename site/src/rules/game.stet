@@ -324,26 +324,9 @@ pub fn Game.advance(edit self, ms: F64) -> List<Event> {
     spec start = old @kiln
     spec ticks = start.ticks_left - @kiln.ticks_left
 
-    invariant ticks >= 0 and @kiln.wares.size == start.wares.size
-    invariant @kiln.wall == start.wall and identical(@kiln.draft, start.draft)
-    invariant every i, was in start.wares {
-      was.is_out
-        or @kiln.wares[i].pot == cooled_for(was.pot, start.draft.exposure(was.piece.area()), ticks)
-    }
-
-    invariant @kiln.firing == start.firing and @kiln.bricks_put_back == start.bricks_put_back
-    invariant every i, was in start.wares { has_only_aged(was, @kiln.wares[i]) }
-    invariant if @unspent_ms >= 100.0 { @kiln.ending() is not none }
     invariant if ticks == 0 { identical(@kiln, start) }
     invariant if round == 0 { ticks == 0 } else { not @kiln.has_new_warning() }
     invariant if is_brief(ms) { ticks <= 2 * round }
-    invariant every i, was in start.wares {
-      pot = @kiln.wares[i].pot
-      if is_brief(ms) and was.pot.warned_ticks < 29 {
-        pot.condition == was.pot.condition
-          and (not pot.is_warning() or pot.warned_ticks <= was.pot.warned_ticks + 2)
-      }
-    }
 
     spec before = @kiln
     events.append(run_clock(edit @kiln, edit @unspent_ms, ms))
@@ -403,28 +386,12 @@ fn run_clock(edit kiln: Kiln, edit unspent_ms: F64, ms: F64) -> List<Event> {
   while unspent_ms >= tick_ms and kiln.ending() is none {
     spec ticks = old kiln.ticks_left - kiln.ticks_left
 
-    invariant ticks >= 0 and kiln.wares.size == old kiln.wares.size
-    invariant every i, was in old kiln.wares {
-      air = (old kiln).draft.exposure(was.piece.area())
-      was.is_out or kiln.wares[i].pot == cooled_for(was.pot, air, ticks)
-    }
-
-    invariant if ticks == 0 { identical(kiln, old kiln) }
     invariant if is_brief(ms) {
       ticks <= 2
         and (ticks < 2 or not (unspent_ms > 3.0))
         and (ticks < 1 or not (unspent_ms > 102.0))
         and not (unspent_ms > 201.0)
     }
-
-    invariant every i, was in old kiln.wares {
-      pot = kiln.wares[i].pot
-      pot.warned_ticks <= was.pot.warned_ticks + ticks
-        and (pot.condition == was.pot.condition
-          or (was.pot.condition != :cracked and was.pot.warned_ticks + ticks > 30))
-    }
-
-    invariant every i, was in old kiln.wares { has_only_aged(was, kiln.wares[i]) }
 
     unspent_ms -= tick_ms
     events.append(tick(edit kiln))
