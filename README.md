@@ -139,14 +139,26 @@ The proofs are of the calls that return, and none says what's drawn.
   is never over its limit while a thicker one is within its own. More air never cools a pot more
   slowly.
 - A pot is harmed only while it cools too fast, and only after thirty ticks of unbroken warning,
-  which are three seconds. It crazes just when its strain passes halfway, cracks just when that
-  reaches the end, and never mends. That the warning is drawn is only tested.
-- The page moves the game on in steps of at most a tenth of a second, which is at most two ticks.
-  This rests on Stet's experimental model of a page. That it takes only one step in a frame, so that
-  a stall can't skip a warning, is only tested.
+  which are three minutes on the clock. It crazes just when its strain passes halfway, cracks just
+  when that reaches the end, and never mends. That the warning is drawn, and that those ticks take
+  three real seconds, hurried or not, are only tested.
+- The page moves the game on in steps of at most a tenth of a second, which is at most two ticks, or
+  eight while the clock runs fast. This rests on Stet's experimental model of a page. That it takes
+  only one step in a frame, so that a stall can't skip a warning, is only tested.
 - A press harms no pot. It lifts the one beneath the hand, just if that's uncovered and down to
   200°. Which bricks cover a pot is only tested, though for every pot and brick. Time never lifts
   or warms a pot, and one that's out of the kiln comes to no more harm.
+
+**Hurrying**
+
+- Hurrying changes no pot's fate. Each step of the game leaves the wall alone, and cools each pot
+  inside by just the ticks that the clock has lost. How those are shared among steps doesn't matter.
+- Turning hurrying on or off changes nothing else in the game, so it pulls no brick, puts none back
+  and lifts no pot. It does nothing except in play or during a pause, and a new game is unhurried.
+  That the button and the key do only that is only tested.
+- The clock counts as running fast just when hurrying is on, the game hasn't ended and no uncracked
+  pot inside is in its first thirty ticks of warning. No step uses more than two of those ticks,
+  even the one in which the warning begins. That the clock really is faster is only tested.
 
 **The forecast and the market**
 
@@ -171,13 +183,16 @@ The proofs are of the calls that return, and none says what's drawn.
 - The draft: which way it runs, which pots it reaches and how fast it cools them. Each pot's
   exposure is compared with a slow model, on generated walls.
 - The mark is also compared with a slow model, in generated unloadings.
-- The hand's path, and that the clock runs at a minute a second.
+- The hand's path, and that hurrying leaves its pace alone.
+- That the clock runs at a minute a second, or at four with "×4" beside it. In generated games that
+  are hurried at random, each pot's warning is timed and its fate compared with an unhurried kiln's.
 - That each firing can be won. A scripted player who heeds the outlines has to unload it flawlessly
   in at least seven games of ten, and one who pulls every brick in none.
 - The page. Tests play whole games, and read back the panel, the results and the saved records. They
   pause it by a key, by leaving the window and by hiding the tab. After every event, they check that
   a game which has ended isn't left in play. They look for the kiln and the controls in windows from
-  320 by 256 up, and check there that a pause moves no button.
+  320 by 256 up, and check there that a pause moves no button. In five small windows, they check the
+  same of hurrying.
 - That one press does one thing. Random keys, clicks and taps are compared with a model of the
   controls.
 - That the gauges, the number of put-backs and the firings are in view. They're measured in over 20
@@ -193,7 +208,7 @@ The proofs are of the calls that return, and none says what's drawn.
 - Asking for the sound. Tests stand in for a browser that resumes it, one that refuses and one that
   never answers, and use taps, clicks and keys on every button of a game and its question.
 
-The rest of the picture, such as the words on it, was checked by eye.
+The rest of the picture, such as the words on it, was checked by eye, and so was Hurry's lit icon.
 
 The sound was also tried once outside the tests, in Chromium with no screen, by suspending it and
 measuring its output. A simulated tap or a key resumed it, a refusal changed nothing, no missed
