@@ -98,85 +98,93 @@ The brief, SPEC.md, is loose, so the numbers here are this game's own choices.
 
 ## What's proved
 
-The proofs are of the calls that return, and none says what's drawn.
+The proofs are about the game's rules. Except where it says "the page" below, the page around them
+is only tested: what it draws and saves, and that it passes on each press and each frame just once.
+What's proved of the page rests on Stet's experimental model of one. No proof rules out a crash or a
+hang.
+
+A *tick* is a tenth of a minute on the clock. A *step* is one move forward in time, which the page
+makes once in each frame.
 
 **The wall**
 
 - No brick stands without support, and one falls only when a pull leaves it with none. A brick rests
-  on just those that it overlaps in the course below. Only a press changes the wall, and time never
-  does. A fallen brick stays fallen. That a new door is soundly laid is checked each time that one
-  is built.
+  on just those that it overlaps in the course below. That a new door is soundly laid is checked
+  each time that one is built.
+- Only a press changes the wall, and time never does. A fallen brick stays fallen.
 - Every brick is counted just once, as standing, removed or fallen. Neither pulling one nor putting
   one back adds or loses any.
-- During a game, a press removes the standing brick that covers the hand's place, and no other,
-  unless it's a double tap, as below. Where the hand is, and that the glove is drawn there, are only
+- During a game, a press removes the standing brick beneath the hand, and no other, unless it's a
+  double tap. Where the hand is at any moment is only tested.
+- A double tap can't undo itself. Once a press has changed the wall, no other does until the hand
+  has moved away, and then one can again. That "away" means out of that very brick's place is only
   tested.
 
 **Putting a brick back**
 
 - A gap is marked just when one helps, fewer than three bricks have gone back and the game hasn't
-  ended. It's the one that was pulled last of those that help, and the mark that's kept is never out
-  of date. How much air a gap lets through is only tested.
+  ended. Of the gaps that help, it's always the one whose brick was pulled last.
 - A press puts a brick back just when the hand is over the marked gap and over no pot that's ready,
   and it isn't a double tap. No more than three go back in an unloading, each into its own gap and
   onto support.
 - Putting a brick back moves no other, and leaves every pot's heat, strain and condition as they
   were. It takes no uncracked pot inside over its limit, and brings no more air to one that stays
   over it.
-- Once a press has changed the wall, no other does until the hand has been found outside that
-  brick's place. From then on a press can again.
-- As the hand moves on, it keeps to the stops that it had already chosen. That the new one is the
-  marked gap is only tested.
+- Choosing a new stop for the hand leaves the others ahead of it as they were. That the hand really
+  goes to each, and that it makes for the marked gap, are only tested.
 
 **The pots**
 
-- In each tick, every pot in the kiln is cooled once, by the exposure of its own place behind the
-  wall as it then stands. The draft that's kept is never out of date, and its gaps are just the
-  bricks that have gone. How much air those gaps let through, and how much heat that takes from a
-  pot, are only tested.
+- In each tick, every pot in the kiln is cooled once, by the air that reaches its own place through
+  the wall as it then stands. The gaps are just the bricks that have gone. How much air they let
+  through, and how much heat that takes from a pot, are only tested. The mark and the forecast rely
+  on those amounts too.
 - Until a pot has cracked, its strain builds just when it loses more than 120° a minute divided by
   its own thickness, and otherwise drains away. At the same heat and in the same draft, a thin pot
   is never over its limit while a thicker one is within its own. More air never cools a pot more
   slowly.
-- A pot is harmed only while it cools too fast, and only after thirty ticks of unbroken warning,
-  which are three minutes on the clock. It crazes just when its strain passes halfway, cracks just
-  when that reaches the end, and never mends. That the warning is drawn, and that those ticks take
-  three real seconds, hurried or not, are only tested.
-- The page moves the game on in steps of at most a tenth of a second, which is at most two ticks, or
-  eight while the clock runs fast. This rests on Stet's experimental model of a page. That it takes
-  only one step in a frame, so that a stall can't skip a warning, is only tested.
-- A press harms no pot. It lifts the one beneath the hand, just if that's uncovered and down to
-  200°. Which bricks cover a pot is only tested, though for every pot and brick. Time never lifts
-  or warms a pot, and one that's out of the kiln comes to no more harm.
+- A pot is harmed only while it cools too fast, and only after three minutes of unbroken warning on
+  the clock. It crazes just when its strain passes halfway, cracks just when that reaches the end,
+  and never mends. That the warning can be seen, and lasts three real seconds, hurried or not, is
+  only tested.
+- However long the browser stalls, the page takes no step of more than a tenth of a second. That's
+  at most two ticks, or eight while the clock runs fast. That it doesn't catch up by taking many
+  steps at once, and so skip a warning, is only tested.
+- A press does no harm at that instant, though the draft that it lets in may do so later.
+- A press lifts the pot beneath the hand just if that's uncovered and down to 200°. Which bricks
+  cover a pot is only tested, though for every pot and brick.
+- Time never lifts or warms a pot, and one that's out of the kiln comes to no more harm.
 
 **Hurrying**
 
-- Hurrying changes no pot's fate. Each step of the game leaves the wall alone, and cools each pot
-  inside by just the ticks that the clock has lost. How those are shared among steps doesn't matter.
+- The same wall, left for the same minutes on the clock, leaves every pot with the same heat, strain
+  and condition, hurried or not. A hurried game can still turn out differently, since the hand
+  reaches fewer bricks in those minutes.
 - Turning hurrying on or off changes nothing else in the game, so it pulls no brick, puts none back
-  and lifts no pot. It does nothing except in play or during a pause, and a new game is unhurried.
-  That the button and the key do only that is only tested.
-- The clock counts as running fast just when hurrying is on, the game hasn't ended and no uncracked
-  pot inside is in its first thirty ticks of warning. No step uses more than two of those ticks,
+  and lifts no pot. The page allows it only in play or during a pause. The rules begin each game
+  unhurried.
+- The clock may run fast just when hurrying is on, the game hasn't ended and no uncracked pot inside
+  is in the first three minutes of a warning. No step uses more than two ticks of those minutes,
   even the one in which the warning begins. That the clock really is faster is only tested.
 
 **The forecast and the market**
 
-- The forecast names just the bricks that a pull would bring down. Of the uncracked pots inside, it
-  names just those that the pull would take over their limits, or would bring any more air to while
-  they're over them. It names no other pot.
+- The forecast, which decides the color of a brick's outline, names just the bricks that pulling it
+  would bring down. It names a pot just if that's uncracked and inside, and the pull would leave it
+  over its limit with more air than it has now.
 - A game ends just when the kiln is empty, ten bricks have fallen or the time is up. After that,
   neither time nor a press changes the wall or a pot.
-- Prices, breakage, the bonus for the minutes on the clock and each star are as the rules above say,
-  and takings are never negative. Adding a result never lowers a record, or changes another
-  firing's.
+- Prices, the cost of fallen bricks, the bonus and each star are as the rules above say, and takings
+  are never negative.
+- Adding a result to the records never lowers one, or changes another firing's. That a finished
+  game's result is added in that way, and saved, is only tested.
 
 **Giving up**
 
 - The page sets up a new game only when a firing is chosen, which leaves a game in progress alone,
-  or after the player has answered yes to a question. This rests on Stet's experimental model of a
-  page. What the question says, that the game stands still meanwhile, and that no other code
-  replaces the game, are only tested.
+  or after the player has answered yes to a question. What the question says, that the game stands
+  still meanwhile, and that no other code replaces the game, are only tested. Reloading or closing
+  the page loses a game in progress without asking.
 
 ## What's only tested
 
