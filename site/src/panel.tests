@@ -1,7 +1,7 @@
 // What the panel has to show without scrolling, in any window from 360 by 640 or 640 by 360 up.
 import test_tabs { BoundingBox, BrowserTab, css, open_blank_tab }
 import ./rules/firings { Firing }
-import ./driving { course_pixels }
+import ./driving { course_pixels, is_within, not_within, window_of }
 import ./seeds { Seeds }
 import ./twin { KnownSeed, Twin }
 
@@ -20,24 +20,6 @@ fn open_with_records(has_touch_screen: Bool) -> BrowserTab {
   tab.visit("/")
   tab.set_frame_rate(1)
   tab
-}
-
-// Boxes are measured in fractions of a pixel, which may have been rounded either way.
-fn is_within(inner: BoundingBox, outer: BoundingBox) -> Bool {
-  outer.x - 0.1 <= inner.x <= outer.x + outer.width - inner.width + 0.1
-    and outer.y - 0.1 <= inner.y <= outer.y + outer.height - inner.height + 0.1
-}
-
-// The selectors that don't have this many matches, each big enough to see and wholly in the frame.
-fn not_within(tab: BrowserTab, frame: BoundingBox, selectors: [Str], count: Int) -> List<Text> {
-  selectors.map(selector => "{selector}").filter(selector => {
-    tab.bounding_boxes(css(selector)).count(box => box.height > 4.0 and is_within(box, frame))
-      != count
-  })
-}
-
-fn window_of(width: Int, height: Int) -> BoundingBox {
-  BoundingBox { x: 0.0, y: 0.0, width: F64(width), height: F64(height) }
 }
 
 fn hidden_in_game(tab: BrowserTab, window: BoundingBox, pots: Int) -> List<Text> {
