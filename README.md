@@ -91,6 +91,8 @@ The brief, SPEC.md, is loose, so the numbers here are this game's own choices.
   are shown in full if they all fit. Otherwise they lose their line of words, and then their names,
   and the kiln gives up no room to them. Before a game it's the five firings with their stars, how
   to play and the start button. The longer rules are below those, and their heading stays in view.
+  After one it's the results' headline, stars, takings and buttons. The pots and the lines of the
+  sum scroll between those if they must.
 - The notch on a gauge is the pot's limit, and shows even when the bar has passed it.
 - Whenever the browser has the sound suspended, each finished tap, click or key press asks for it to
   resume. A refusal does nothing to the game, and the sounds that are missed aren't played later.

@@ -99,6 +99,7 @@ body { background: var(--soot) }
 
 dialog.results, dialog.confirm { background: var(--soot); color: var(--cream) }
 dialog.results { width: min(46rem, 100vw - 1.5rem); max-width: none }
+dialog.results[open] { display: flex; flex-direction: column }
 
 /* The gauges */
 

@@ -7,10 +7,14 @@ li { display: grid; justify-items: center; align-content: start; margin: 0; text
 .stars .earned { color: var(--cream) }
 .stars .earned :global(svg) { color: var(--ember); fill: var(--ember) }
 
+/* This alone gives way when the results are too tall, so the score and the buttons stay in view. */
+.breakdown { min-height: 0; margin: 0; padding-bottom: 0.3rem; overflow-y: auto }
+
 /* The stall has a striped awning along its top. */
 .stall {
   flex-wrap: wrap;
   gap: 0.6rem 0.25rem;
+  margin-top: 0;
   padding: 1.9rem 0.5rem 0.8rem;
   border-radius: 0.5rem;
   background:
@@ -31,16 +35,20 @@ li { display: grid; justify-items: center; align-content: start; margin: 0; text
 
 footer { display: flex; justify-content: flex-end; gap: 0.5rem; margin-top: 1.1rem }
 
-/* On a short screen the results scroll, and the buttons stay in view. */
-@media (max-height: 560px) {
-  h2 { font-size: 1.4rem }
+/* On a small screen they're packed tighter, so that there's little or nothing to scroll. */
+@media (max-height: 560px), (max-width: 600px) and (max-height: 800px) {
   ul { margin: 0.4rem 0 }
   .stars :global(svg) { width: 1.3rem; height: 1.3rem }
-  .stall { padding: 1.2rem 0.5rem 0.2rem }
+  .stall { row-gap: 0.3rem; padding: 1.2rem 0.25rem 0.2rem }
+  .stall li { width: 4.6rem; font-size: 0.72rem }
   .stall :global(canvas) { width: 2.4rem }
   .takings { gap: 0 }
+  footer { margin-top: 0.3rem }
+}
+
+@media (max-height: 560px) {
+  h2 { font-size: 1.4rem }
   .total { padding: 0; font-size: 1rem }
-  footer { position: sticky; bottom: 0; margin-top: 0.3rem; background: var(--soot); box-shadow: 0 1.5rem var(--soot) }
 }
 
 @media (max-width: 600px) {

@@ -37,8 +37,11 @@ pub view Results(kiln: Kiln, ending: Ending) {
         </li>
       }
     </ul>
-    <Stall kiln={kiln}/>
-    <Takings kiln={kiln} sale={@sale}/>
+    <div class="breakdown">
+      <Stall kiln={kiln}/>
+      <Sum kiln={kiln} sale={@sale}/>
+    </div>
+    <Total sale={@sale}/>
     <footer>
       <button on.click={session.try_again()}>"Try again"</button>
       if kiln.firing.next() is some(next) {
@@ -68,7 +71,7 @@ view Stall(kiln: Kiln) {
   </ul>
 }
 
-view Takings(kiln: Kiln, sale: Sale) {
+view Sum(kiln: Kiln, sale: Sale) {
   live bricks = kiln.wall.tally()
 
   <dl class="takings">
@@ -85,6 +88,11 @@ view Takings(kiln: Kiln, sale: Sale) {
         if sale.breakage > 0 { "−{sale.breakage}" } else { "0" }
       </dd>
     </div>
+  </dl>
+}
+
+view Total(sale: Sale) {
+  <dl class="takings">
     <div class="total">
       <dt>
         if session.is_new_best { "Takings: your best yet!" } else { "Takings" }

@@ -104,6 +104,7 @@ test "on a small phone, The great fair's results show the takings and the way on
 
     expect not_within(tab, between, [".stall li"], 7) == []
     tab.scroll_by(css(".stall"), 0.0, 2000.0)
-    expect is_within(tab.bounding_box("Bricks: 67 standing, 0 removed, 0 fallen"), between)
+    bricks = css("dt", text: "Bricks: 67 standing, 0 removed, 0 fallen")
+    expect is_within(tab.bounding_box(bricks), between)
   }
 }
