@@ -39,7 +39,7 @@ await checkInChromium(async (page, report) => {
         "footer button": firing === "great_fair" ? 1 : 2,
       }
       const rest = { ".stall li": count, ".takings > :not(.total)": name === "perfect" ? 3 : 2 }
-      await inEveryWindow(page, report, `${firing}, ${name}`, async () =>
+      await inEveryWindow(page, report, `${firing}, ${name}`, [24], async () =>
         [...await notInView(page, needed), ...await notInReach(page, rest)])
     }
   }

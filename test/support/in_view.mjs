@@ -5,6 +5,8 @@ export const windows = [
   [360, 640], [375, 667], [360, 900], [412, 915], [600, 640], [601, 640], [640, 640], [641, 640],
   [601, 901], [768, 1024], [640, 360], [640, 520], [640, 521], [640, 560], [640, 561], [800, 450],
   [1920, 360], [1280, 600], [1280, 720], [1920, 1080],
+  // These have room for only slightly larger text, which may leave the panel short of room.
+  [380, 680], [380, 940], [380, 1030], [680, 380], [680, 510], [680, 590],
 ]
 
 // Runs in the page. `counts` says how many elements each selector should match. Each of those, with
@@ -67,13 +69,44 @@ export const notInView = (page, counts) => page.run(findFaults, counts, false)
 
 export const notInReach = (page, counts) => page.run(findFaults, counts, true)
 
-// Reports what `look` finds in each window, with a mouse and with a touch screen.
-export async function inEveryWindow(page, report, screen, look) {
+// Runs in the page, and gives each run of words with its size in pixels.
+function measureWords() {
+  const walker = document.createTreeWalker(document.body, NodeFilter.SHOW_TEXT), words = []
+  while (walker.nextNode()) {
+    const { data, parentElement } = walker.currentNode
+    if (data.trim()) words.push([data, parseFloat(getComputedStyle(parentElement).fontSize)])
+  }
+  return words
+}
+
+// Words are never smaller than usual. They grow in a window that's a tenth larger than the smallest,
+// and in a large one they all grow as much as was asked.
+function wronglySized(words, usual, pixels, width, height) {
+  const growths = words.map(([, size], i) => size / usual[i][1])
+  const least = width >= 1920 && height >= 1080 ? pixels / 16 : 1
+  const hasRoom = Math.min(width, height) >= 396 && Math.max(width, height) >= 704
+  const small = words.find((_, i) => growths[i] < least - 0.001)
+  if (small) return [`"${small[0]}" is too small`]
+  return hasRoom && pixels > 16 && Math.max(...growths) <= 1 ? ["no words have grown"] : []
+}
+
+// Reports what `look` finds in each window, with a mouse and with a touch screen, in the usual size
+// of text and in each of the larger sizes.
+export async function inEveryWindow(page, report, screen, largerSizes, look) {
   for (const pointer of ["touch", "mouse"]) {
     await page.setTouchScreen(pointer === "touch")
     for (const [width, height] of windows) {
       await page.resize(width, height)
-      report(`${screen}, ${width} by ${height}, ${pointer}`, await look())
+      let usual
+      for (const pixels of [16, ...largerSizes]) {
+        await page.setTextSize(pixels)
+        const [found, words] = await Promise.all([look(), page.run(measureWords)])
+        usual ??= words
+        report(
+          `${screen}, ${width} by ${height}, ${pointer}, text of ${pixels}`,
+          [...found, ...wronglySized(words, usual, pixels, width, height)],
+        )
+      }
     }
   }
 }
