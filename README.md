@@ -93,6 +93,9 @@ The brief, SPEC.md, is loose, so the numbers here are this game's own choices.
   to play and the start button. The longer rules are below those, and their heading stays in view.
   After one it's the results' headline, stars, takings and buttons. The pots and the lines of the
   sum scroll between those if they must.
+- All that holds with the browser's text at any size from 16 up to a limit of 24 pixels, and nothing
+  overlaps. Words grow as far as the window has room, which is not at all in the smallest, and are
+  never smaller than at 16. A panel that's beside the kiln widens with them.
 - The notch on a gauge is the pot's limit, and shows even when the bar has passed it.
 - Whenever the browser has the sound suspended, each finished tap, click or key press asks for it to
   resume. A refusal does nothing to the game, and the sounds that are missed aren't played later.

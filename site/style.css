@@ -13,6 +13,15 @@
   --crazed: #ffd23f;
   --cracked: #ff7b86;
   --marked: #d78cff;
+
+  /* Everything is sized in rems. Enlarged text makes them grow, but only until the window is as few
+     of them across or down as its layout needs. */
+  --rems-across: 40;
+  --rems-down: 24;
+  font-size: min(1rem, max(16px, min(100vw / var(--rems-across), 100dvh / var(--rems-down))));
+
+  /* A panel that's short of room has smaller words, but none smaller than this. */
+  --least-text: 0px;
 }
 
 body { background: var(--soot) }
@@ -176,6 +185,7 @@ dialog.results[open] { display: flex; flex-direction: column }
 /* On a tall screen the panel goes under the picture, and on a small one it's packed tighter. */
 
 @media (max-aspect-ratio: 1) and (height > 480px) {
+  :root { --rems-across: 23; --rems-down: 52 }
   .game { grid-template: min(54dvh, 120vw) minmax(0, 1fr) / minmax(0, 1fr) }
 
   /* In the middle, Give up would come where Start over was, and take a stray second click. */
@@ -183,6 +193,8 @@ dialog.results[open] { display: flex; flex-direction: column }
 }
 
 @media (max-width: 600px), (max-height: 520px), (max-aspect-ratio: 1) and (max-height: 900px) {
+  :root { --rems-down: 40 }
+  @media (aspect-ratio > 1) { :root { --rems-down: 22.5 } }
   .panel { gap: 0.45rem; padding: 0.4rem 0.85rem 0.7rem }
   .panel h1 { font-size: 1.2rem }
   .clock strong { font-size: 1.3rem }
@@ -217,10 +229,17 @@ dialog.results[open] { display: flex; flex-direction: column }
 /* With less room still, they go side by side, without their names. */
 
 @container (height < 0.6em) or (width < 20rem) {
-  .wares { grid-template-columns: repeat(auto-fit, minmax(2.3rem, 1fr)); grid-auto-rows: auto }
+  .wares { grid-template-columns: repeat(auto-fit, minmax(max(2.3rem, 3.6 * var(--least-text)), 1fr)); grid-auto-rows: auto }
   .wares li { grid-template: auto 0.7rem auto / minmax(0, 1fr); align-content: start; gap: 0.1rem; padding: 0.4rem 0.2rem }
   .wares .portrait { max-width: clamp(1.5rem, 100cqh - 3.8rem, 2.75rem); justify-self: center }
   .wares .name { position: absolute; width: 1px; height: 1px; clip-path: inset(50%) }
   .wares .figures { justify-items: center; justify-content: center; min-width: 0 }
-  .wares .condition { font-size: 0.7rem }
+  .wares .condition { font-size: max(0.7rem, var(--least-text)) }
+}
+
+/* If it's only enlarged text that has put them side by side, no word gets smaller than it was. The
+   gauges and the rest of the panel take at most 36 pixels more for each that a rem has grown. */
+
+@container (height >= calc(0.6em - 36 * (1rem - 16px))) and (width >= 20rem) {
+  .wares { --least-text: 14px }
 }

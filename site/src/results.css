@@ -36,18 +36,19 @@ li { display: grid; justify-items: center; align-content: start; margin: 0; text
 footer { display: flex; justify-content: flex-end; gap: 0.5rem; margin-top: 1.1rem }
 
 /* On a small screen they're packed tighter, so that there's little or nothing to scroll. */
-@media (max-height: 560px), (max-width: 600px) and (max-height: 800px) {
+@media (max-height: 35em), (max-width: 37.5em) and (max-height: 50em) {
   ul { margin: 0.4rem 0 }
   .stars :global(svg) { width: 1.3rem; height: 1.3rem }
   .stall { row-gap: 0.3rem; padding: 1.2rem 0.25rem 0.2rem }
-  .stall li { width: 4.6rem; font-size: 0.72rem }
   .stall :global(canvas) { width: 2.4rem }
   .takings { gap: 0 }
   footer { margin-top: 0.3rem }
 }
 
+/* Smaller words go by the window's pixels, so that enlarging the text never brings them on. */
 @media (max-height: 560px) {
   h2 { font-size: 1.4rem }
+  .stall li { width: 4.6rem; font-size: 0.72rem }
   .total { padding: 0; font-size: 1rem }
 }
 
