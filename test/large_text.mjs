@@ -4,21 +4,7 @@
 import { checkInChromium } from "./support/chromium.mjs"
 import { inEveryWindow, notInView } from "./support/in_view.mjs"
 import { playUntil, pots, recordsOf, start } from "./support/playing.mjs"
-
-const firstScreen = {
-  ".panel h1": 1, "header button": 1, ".lead": 1, "legend": 1, "label": 5, "label > input + span": 5,
-  "label small": 5, "label .stars": 5, ".details h2": 1, "#press": 1,
-}
-
-const controls = { ".panel h1": 1, ".clock > *": 3, ".counts dl > div": 4, "#press": 1 }
-const playing = { ...controls, "header button": 3 }
-const paused = { ...controls, "header button": 4, ".curtain": 1 }
-const question = { ".confirm h2": 1, ".confirm button": 2 }
-
-// A cracked pot has no bar.
-function gauges(count, bars = count) {
-  return { ".wares li": count, ".portrait": count, ".pace": bars, ".degrees": count, ".condition": count }
-}
+import { firstScreen, gauges, paused, playing, question } from "./support/screens.mjs"
 
 await checkInChromium(async (page, report) => {
   const expectInView = (screen, counts) =>

@@ -2,7 +2,7 @@
 // size of text, and forced colors.
 import { spawn } from "node:child_process"
 import { once } from "node:events"
-import { mkdirSync, mkdtempSync, readFileSync, rmSync, writeFileSync } from "node:fs"
+import { mkdtempSync, readFileSync, rmSync } from "node:fs"
 import { createServer } from "node:http"
 import { tmpdir } from "node:os"
 import { join } from "node:path"
@@ -127,15 +127,9 @@ class Page {
     return this.run(count => passFrames(count), count)
   }
 
-  // Gives a picture of the window as a PNG in base64, and saves it in tmp/screenshots if it's named.
-  async screenshot(name) {
-    await this.passFrames(1)
-    const { data } = await this.send("Page.captureScreenshot")
-    if (name) {
-      mkdirSync("tmp/screenshots", { recursive: true })
-      writeFileSync(`tmp/screenshots/${name}.png`, data, "base64")
-    }
-    return data
+  // Gives a picture of the window, as a PNG in base64.
+  async screenshot() {
+    return (await this.send("Page.captureScreenshot")).data
   }
 }
 

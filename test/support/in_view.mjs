@@ -109,4 +109,5 @@ export async function inEveryWindow(page, report, screen, largerSizes, look) {
       }
     }
   }
+  await page.setTextSize(16)
 }
