@@ -97,6 +97,8 @@ The brief, SPEC.md, is loose, so the numbers here are this game's own choices.
   overlaps. Words grow as far as the window has room, which is not at all in the smallest, and are
   never smaller than at 16. A panel that's beside the kiln widens with them.
 - The notch on a gauge is the pot's limit, and shows even when the bar has passed it.
+- In high contrast (forced colors), the bars and notches are drawn in the theme's colors. The chosen
+  firing has a thick outline, as does the gauge of a pot that's warning, and an earned star is solid.
 - Whenever the browser has the sound suspended, each finished tap, click or key press asks for it to
   resume. A refusal does nothing to the game, and the sounds that are missed aren't played later.
   Mute silences everything, even a sound that has begun.

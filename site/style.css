@@ -243,3 +243,17 @@ dialog.results[open] { display: flex; flex-direction: column }
 @container (height >= calc(0.6em - 36 * (1rem - 16px))) and (width >= 20rem) {
   .wares { --least-text: 14px }
 }
+
+/* High contrast takes away backgrounds and shadows, so what those showed is drawn in its own colors. */
+
+@media (forced-colors: active) {
+  .pace, .clock progress { forced-color-adjust: none; background: Canvas; outline: 1px solid CanvasText }
+  .wares .pace > div { background: Highlight }
+  .clock progress::-webkit-progress-bar { background: none }
+  .clock progress::-webkit-progress-value { background: Highlight }
+  .clock progress::-moz-progress-bar { background: Highlight }
+  .notch { inset-block: -3px; background: CanvasText; box-shadow: -2px 0 Canvas, 2px 0 Canvas }
+  .wares li.strained { outline: 3px solid CanvasText; outline-offset: -2px }
+  #hurry[aria-pressed="true"] svg { color: inherit; fill: currentColor }
+  #press { border: 1px solid }
+}

@@ -43,6 +43,11 @@ label > small { color: var(--faint) }
 
 .advice { font: italic 1.05rem/1.3 var(--font-heading) }
 
+@media (forced-colors: active) {
+  label.chosen { outline: 3px solid Highlight; outline-offset: -3px }
+  .stars .earned { color: inherit; fill: currentColor }
+}
+
 /* A short panel has the firings side by side, and each one's radio button fills its tile unseen. */
 @container (height < 22rem) {
   .lead { font-size: max(0.875rem, var(--least-text)); line-height: 1.25 }

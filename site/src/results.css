@@ -7,6 +7,10 @@ li { display: grid; justify-items: center; align-content: start; margin: 0; text
 .stars .earned { color: var(--cream) }
 .stars .earned :global(svg) { color: var(--ember); fill: var(--ember) }
 
+@media (forced-colors: active) {
+  .stars .earned :global(svg) { color: inherit; fill: currentColor }
+}
+
 /* This alone gives way when the results are too tall, so the score and the buttons stay in view. */
 .breakdown { min-height: 0; margin: 0; padding-bottom: 0.3rem; overflow-y: auto }
 
