@@ -86,6 +86,9 @@ The brief, SPEC.md, is loose, so the numbers here are this game's own choices.
   pulls a brick, puts one back or lifts a pot. Space works a button that was reached by the
   keyboard, as Enter does. A click or a tap on a button leaves Space to the game, and so does
   choosing a firing by any means.
+- A double click or tap on a button of the question or the results does just what a single one does.
+  For half a second after the first, a press that begins within 48 pixels of it does nothing. Keys
+  work at once.
 - In any window that's at least 360 by 640, or 640 by 360, nothing that the player needs has to be
   scrolled to. In a game that's every pot's gauge, the clock, the count and the buttons. The gauges
   are shown in full if they all fit. Otherwise they lose their line of words, and then their names,

@@ -2,6 +2,7 @@ import icons
 import widgets/dialog
 import widgets/shortcuts
 import ./briefing { Briefing }
+import ./double_click
 import ./gauges { BrickCount, MarketClock, WareList }
 import ./icon_button { IconButton }
 import ./results { Results }
