@@ -173,3 +173,14 @@ test "a held key works a button once, and only the one that it went down on" {
     expect tab.is_visible(sign) and tally(tab)[1] == "1"
   }
 }
+
+test "after a click or a tap on Keep going, Space carries on, though Start over was tabbed to" {
+  tab = open_game()
+  for key in ["space", "p"] { tab.press(key) }
+  while not tab.is_focused("Start over") { tab.press("tab") }
+  tab.press("enter")
+  if each(false, true) { tab.tap("Keep going") } else { tab.click("Keep going") }
+  tab.press("space")
+  expect not tab.is_visible(question) and not tab.is_visible("Paused")
+  expect tally(tab) == ["67", "0", "0 of 10"]
+}
