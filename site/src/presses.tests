@@ -18,7 +18,20 @@ table Button | selector: Str {
   pull       | "#press"
 }
 
-type Step = key(Str) | tab_to(Button) | click(Button) | tap(Button) | click_kiln | give_up
+table Answer | label: Str {
+  keep_going | "Keep going"
+  give_up    | "Give up"
+}
+
+type Step =
+  | key(Str)
+  | tab_to(Button)
+  | click(Button)
+  | tap(Button)
+  | click_kiln
+  | click_answer(Answer)
+  | tap_answer(Answer)
+
 type Screen = first | playing | paused | question
 
 data Model {
@@ -71,7 +84,14 @@ fn Model.reach(edit self, button: Button?, was_tabbed_to: Bool) {
 fn Model.possible_steps(self) -> List<Step> {
   keys: List<Str> = ["space", "space", "space", "space", "enter", "escape", "h", "p", "m"]
   var steps = keys.map(key => Step.key(key))
-  steps.push(if @screen == :question { :give_up } else { :click_kiln })
+  if @screen == :question {
+    for answer in Answer.all {
+      steps.extend([Step.click_answer(answer), :tap_answer(answer)])
+    }
+  } else {
+    steps.push(:click_kiln)
+  }
+
   for button in Button.all.filter(button => @offers(button)) {
     steps.extend([Step.click(button), :tap(button)])
     if @focus != button { steps.push(:tab_to(button)) }
@@ -110,9 +130,14 @@ fn take_step(tab: BrowserTab, edit model: Model, step: Step) {
       model.reach(none, false)
       model.work(:pull)
     }
-    :give_up => {
-      tab.click("Give up")
-      model = Model { game: Game(:first_light, Seeds.draw()), is_muted: model.is_muted }
+    :click_answer(answer) | :tap_answer(answer) => {
+      if step is :tap_answer(_) { tab.tap(answer.label) } else { tab.click(answer.label) }
+      if answer == :give_up {
+        model = Model { game: Game(:first_light, Seeds.draw()), is_muted: model.is_muted }
+      } else {
+        model.screen = :paused
+        model.reach(:start_over, false)
+      }
     }
   }
 }
@@ -132,6 +157,16 @@ fn screen_of(tab: BrowserTab) -> Screen {
   if tab.is_visible("Paused") { :paused } else { :playing }
 }
 
+fn expect_to_match(tab: BrowserTab, model: Model, step: Step) {
+  is_muted = tab.attribute(css(Button.mute.selector), "aria-pressed") == "true"
+  expect (step, screen_of(tab), is_muted) == (step, model.screen, model.is_muted)
+  if model.screen == :first { return }
+  expect (step, tally(tab)[1]) == (step, "{model.game.kiln.wall.tally().removed}")
+  is_hurrying = tab.attribute(css(Button.hurry.selector), "aria-pressed") == "true"
+  expect (step, is_hurrying) == (step, model.game.is_hurrying)
+  expect tab.texts(css(".clock strong")) == [clock_time(model.game.kiln.minutes_left())]
+}
+
 test "each press of a key or a pointer does its one thing, whatever came before" {
   set_time_limit(180s)
 
@@ -146,12 +181,37 @@ test "each press of a key or a pointer does its one thing, whatever came before"
     take_step(tab, edit model, step)
     if model.game.kiln.ending() is not none { return }
     pass_time(edit model)
-    is_muted = tab.attribute(css(Button.mute.selector), "aria-pressed") == "true"
-    expect (step, screen_of(tab), is_muted) == (step, model.screen, model.is_muted)
-    if model.screen == :first { continue }
-    expect (step, tally(tab)[1]) == (step, "{model.game.kiln.wall.tally().removed}")
-    is_hurrying = tab.attribute(css(Button.hurry.selector), "aria-pressed") == "true"
-    expect (step, is_hurrying) == (step, model.game.is_hurrying)
-    expect tab.texts(css(".clock strong")) == [clock_time(model.game.kiln.minutes_left())]
+    expect_to_match(tab, model, step)
+  }
+}
+
+// A walk seldom gets through the question, so this takes every way in with every way out.
+test "however the question is opened and closed, Space then does its one thing" {
+  set_time_limit(400s)
+  way_in = each(Step.key("enter"), :key("space"), :click(:start_over), :tap(:start_over))
+  way_out = each(
+    Step.key("escape"),
+    :key("enter"),
+    :key("space"),
+    :click_answer(:keep_going),
+    :tap_answer(:keep_going),
+    :click_answer(:give_up),
+    :tap_answer(:give_up),
+  )
+  tab = open_game()
+  tab.resize(320, 256)
+  var model = Model { game: Game(:first_light, Seeds.draw()) }
+  for step in [
+    Step.key("space"),
+    :key("p"),
+    :tab_to(:start_over),
+    way_in,
+    way_out,
+    :key("space"),
+    :key("space"),
+  ] {
+    take_step(tab, edit model, step)
+    pass_time(edit model)
+    expect_to_match(tab, model, step)
   }
 }
