@@ -52,6 +52,6 @@ action deaden(spot: Point) {
 
 fn place_of(event: MouseEvent) -> Point { Point { x: event.client_x, y: event.client_y } }
 
-fn is_on_a_dialog_button(event: MouseEvent) -> Bool {
+pub fn is_on_a_dialog_button(event: MouseEvent) -> Bool {
   event.target?.as<browser.Element>()?.closest("dialog button") is not none
 }
