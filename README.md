@@ -16,6 +16,7 @@ It's written in Stet, whose pages are experimental. It has been tried only in Ch
 
     stet run --watch    # serves it at http://127.0.0.1:8080
     stet test           # needs Node 22.15 or later, and Chromium
+    stet test --scripts # also checks the results' layout, larger text and high contrast
     stet prove
     stet release        # writes the site to site/dist
 
@@ -105,6 +106,15 @@ The brief, SPEC.md, is loose, so the numbers here are this game's own choices.
 - Whenever the browser has the sound suspended, each finished tap, click or key press asks for it to
   resume. A refusal does nothing to the game, and the sounds that are missed aren't played later.
   Mute silences everything, even a sound that has begun.
+
+**Known, and left as they are**
+
+- Reloading the page loses a game without asking.
+- Each finger is a press, even in a pinch.
+- H, P and M need a keyboard layout that has those letters.
+- The notice that saving failed can cover the big button until it's dismissed.
+- A screen reader's newer news replaces the older.
+- The title may be cut short in a narrow panel.
 
 ## What's proved
 
@@ -212,10 +222,15 @@ makes once in each frame.
   320 by 256 up, and check there that a pause moves no button. In five small windows, they check the
   same of hurrying.
 - That one press does one thing. Random keys, clicks and taps are compared with a model of the
-  controls.
-- That the gauges, the number of put-backs and the firings are in view. They're measured in over 20
-  sizes of window, with a mouse and with a touch screen, in the browser's usual size of text and one
-  set of fonts. A notch's place and size are measured too, but its color was checked by eye.
+  controls, and so is each way into the question with each way out. Every button of the question and
+  the results is pressed three times in a row, by a mouse and by a finger, in four windows.
+- That the gauges, the number of put-backs, the firings, the question and the results are in view,
+  and don't overlap. They're measured in over 20 sizes of window, with a mouse and with a touch
+  screen, in one set of fonts. The text is of 16, 17, 20 and 24 pixels, or 16 and 24 for the results,
+  which are those of each firing after the bell, a collapse and a perfect unloading. A notch's place
+  and size are measured too, but its usual color was checked by eye.
+- High contrast, as Chromium emulates it, dark and light. Each bar, notch, star and outline is taken
+  away in turn, and the screen's pixels have to change plainly. No real theme has been tried.
 - What a screen reader is given to say. In generated games, each piece of news differs from the one
   before, so that none goes unspoken. No real screen reader has been tried.
 - The picture. Tests play a game by the rules alone beside the page's, and compare the canvas's
@@ -235,14 +250,18 @@ phone has been tried,** nor Safari or Firefox, and nobody has listened to the so
 
 ## The code
 
-Everything is in site/src.
+The program and its tests are in site/src.
 
 - rules/ has the game, with no vars or views. Begin with wall.stet and pot.stet.
 - picture/ draws on the canvas, from the game and a journal of what has happened in it.
 - session.stet has the state, and app.stet puts the views together.
 - twin.tests has the helpers that play a game on the page and by the rules at once. They fix its
   seed through the port in seeds.stet.
-- icon_button.stet decides whether Space is a button's or the game's.
+- icon_button.stet decides whether Space is a button's or the game's, and double_click.stet drops
+  the rest of a double click on a dialog's button.
+
+The scripts in test/ drive Chromium themselves, since a page test can't change its size of text or
+force its colors.
 
 The page uses Stet's look, icons, dialog and shortcuts. It leaves out extra/data_table, since the
 pots are live gauges with nothing to sort or filter, and toasts, since news of a pot belongs on the
