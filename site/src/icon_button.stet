@@ -14,6 +14,7 @@ task notice_clicks_in_dialogs {
   window.on_click(event => {
     if event.detail > 0 and is_on_a_dialog_button(event) { @clicked_label = @last_focused_label }
   }, capture: true)
+
   await until false
 }
 
