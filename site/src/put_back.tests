@@ -1,9 +1,10 @@
 // Putting a brick back, as the player sees it.
 import test_tabs { TestColor, css }
 import ./rules/geometry { Area, Point, area_of }
+import ./rules/helpers { is_resting }
 import ./driving { color_at, put_backs, tally }
 import ./seeds { Seeds }
-import ./twin { KnownSeed, Twin, is_color, is_on_a_rash_brick, is_resting }
+import ./twin { KnownSeed, Twin, is_color, is_on_a_rash_brick }
 
 with test_tabs, Seeds = KnownSeed {}
 

@@ -4,6 +4,7 @@ import test_tabs { BrowserTab, TestColor, wait }
 import ./rules/firings { Firing }
 import ./rules/game { Game }
 import ./rules/geometry { Point }
+import ./rules/helpers { is_resting }
 import ./driving { color_at, open_game }
 import ./seeds { Seeds }
 
@@ -56,10 +57,6 @@ pub fn Twin.color_near(self, place: Point, dx: F64 = 0.0, dy: F64 = 0.0) -> Test
 pub fn is_color(color: TestColor, hex: Int) -> Bool {
   wanted = [hex >> 16, (hex >> 8) & 255, hex & 255]
   (color.r - wanted[0]).abs() + (color.g - wanted[1]).abs() + (color.b - wanted[2]).abs() <= 12
-}
-
-pub fn is_resting(game: Game) -> Bool {
-  game.hand.position().distance_to(game.hand.route[0]) < 0.001
 }
 
 // A hasty player looks on for a minute. Then they lift what they can, and pull any brick that won't

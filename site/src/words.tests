@@ -1,6 +1,6 @@
 import ./rules/firings { Firing }
 import ./rules/game { Game }
-import ./rules/helpers { brick_at, lower_to, pass_minutes, pull_all }
+import ./rules/helpers { kiln_without, lower_to, nth_brick, pass_minutes, pull_all }
 
 expect clock_time(165) == "5:15"
 expect clock_time(59) == "7:01"
@@ -11,7 +11,7 @@ test "a pot's status follows it from the sealed kiln to the bench" {
 
   // The 7 mm teapot loses 680° * 90 / 19,000 in a minute, and can bear 120° / 7.
   expect ware_status(kiln, 2) == "Losing 3° a minute, can bear 17°"
-  pull_all(edit kiln, [(10, 6), (0, 6)])
+  pull_all(edit kiln, [(11, 3), (1, 4)])
   pass_minutes(edit kiln, 1)
   expect ware_status(kiln, 2) == "Cooling too fast!"
   while kiln.pace(2) > 100 { kiln.tick() }
@@ -25,17 +25,16 @@ test "a pot's status follows it from the sealed kiln to the bench" {
   expect ware_status(kiln, 2) == "On the bench"
 }
 
-fn label_at(kiln: Kiln, course: Int, x: Int) -> Text {
-  brick = brick_at(kiln.wall, course, x)
+fn label_at(kiln: Kiln, course: Int, nth: Int) -> Text {
+  brick = nth_brick(course, nth)
   press_label(kiln, :brick(brick), kiln.forecast(brick))
 }
 
 test "the button warns of what a pull would do" {
-  var kiln = Kiln(:kitchen_ware)
-  pull_all(edit kiln, [(10, 2)])
-  expect label_at(kiln, 10, 8) == "Pull the brick"
-  expect label_at(kiln, 0, 2) == "Pull, and risk 2 pots"
-  expect label_at(kiln, 0, 10) == "Pull, and 1 will fall"
+  var kiln = kiln_without(:kitchen_ware, [(11, 1)])
+  expect label_at(kiln, 11, 4) == "Pull the brick"
+  expect label_at(kiln, 1, 2) == "Pull, and risk 2 pots"
+  expect label_at(kiln, 1, 6) == "Pull, and 1 will fall"
 }
 
 expect announcement(Kiln(:first_light), :harmed(1, :crazed)) == "Cobalt jug has crazed."

@@ -1,7 +1,8 @@
 import test_tabs { TestColor }
 import ../rules/game { Game }
+import ../rules/helpers { is_resting }
 import ../seeds { Seeds }
-import ../twin { KnownSeed, Twin, is_color, is_resting }
+import ../twin { KnownSeed, Twin, is_color }
 import ./wares { foot_of }
 
 with test_tabs, Seeds = KnownSeed {}

@@ -1,7 +1,6 @@
 import test_tabs { TestColor, css }
 import ../rules/game { Game }
-import ../rules/geometry { Point }
-import ../rules/helpers { brick_at }
+import ../rules/geometry { Point, area_of }
 import ../rules/pot { Condition }
 import ../seeds { Seeds }
 import ../twin { KnownSeed, Twin }
@@ -31,8 +30,9 @@ fn look_in_kiln(twin: Twin, index: Int) -> Condition {
 }
 
 fn is_belly_hidden(game: Game, index: Int) -> Bool {
-  (piece, wall) = (game.kiln.wares[index].piece, game.kiln.wall)
-  wall.is_standing(brick_at(wall, piece.shelf.course, piece.left + 1))
+  area = game.kiln.wares[index].piece.area()
+  belly = Point { x: area.left + 1.5, y: area.bottom + 0.5 }
+  game.kiln.wall.bricks.any(brick => brick.fate == :standing and area_of(brick.slot).has(belly))
 }
 
 // There the pots stand in a row, at 0.7 of their size.

@@ -8,7 +8,7 @@ const middle_pot = Area { left: 4.0, bottom: 4.0, width: 2.0, height: 2.0 }
 const right_pot = Area { left: 10.0, bottom: 4.0, width: 2.0, height: 2.0 }
 const low_pot = Area { left: 4.0, bottom: 1.0, width: 2.0, height: 2.0 }
 
-fn draft_without(places: [(Int, Int)]) -> Draft { draft_through(wall_without(places)) }
+fn draft_without(bricks: [(Int, Int)]) -> Draft { draft_through(wall_without(bricks)) }
 
 test "a sealed kiln only leaks a little" {
   expect draft_without([]).streams.is_empty()
@@ -16,37 +16,37 @@ test "a sealed kiln only leaks a little" {
 }
 
 test "gaps at one height make no draft" {
-  expect draft_without([(0, 4)]).streams.is_empty()
-  expect draft_without([(10, 2), (10, 4), (10, 8)]).streams.is_empty()
+  expect draft_without([(1, 3)]).streams.is_empty()
+  expect draft_without([(11, 1), (11, 2), (11, 4)]).streams.is_empty()
 }
 
 test "air comes in at the low gap and leaves by the high one" {
-  expect draft_without([(10, 4), (0, 4)]).streams == [
+  expect draft_without([(11, 2), (1, 3)]).streams == [
     Stream { inlet: Point { x: 5.0, y: 0.5 }, outlet: Point { x: 5.0, y: 10.5 }, strength: 10.0 },
   ]
 }
 
 test "the draft crosses the pot between the gaps, and not those to either side" {
-  draft = draft_without([(10, 4), (0, 4)])
+  draft = draft_without([(11, 2), (1, 3)])
   expect [left_pot, middle_pot, right_pot].map(pot => draft.flow_across(pot)) == [0.0, 10.0, 0.0]
   expect draft.exposure(middle_pot) == 596  // 90 + 160 * sqrt(10)
 }
 
 test "a slanting draft follows its gaps" {
-  draft = draft_without([(2, 8), (8, 10)])
+  draft = draft_without([(3, 5), (9, 6)])
   expect draft.flow_across(right_pot) > 0.0 and draft.flow_across(middle_pot) == 0.0
 }
 
 test "a pot beneath both gaps is out of the draft, however near it is" {
-  expect draft_without([(3, 3), (10, 4)]).flow_across(low_pot) == 0.0
-  expect draft_without([(2, 4), (10, 4)]).flow_across(low_pot) > 0.0
+  expect draft_without([(4, 3), (11, 2)]).flow_across(low_pot) == 0.0
+  expect draft_without([(3, 3), (11, 2)]).flow_across(low_pot) > 0.0
 }
 
 test "a gap in front of a pot cools it even with no draft" {
-  expect draft_without([(4, 4)]).exposure(middle_pot) == 175  // 90 + 170 / 2
+  expect draft_without([(5, 3)]).exposure(middle_pot) == 175  // 90 + 170 / 2
 }
 
-test "a fallen brick leaves a gap too" { expect draft_without([(0, 4), (0, 6)]).gaps.size == 3 }
+test "a fallen brick leaves a gap too" { expect draft_without([(1, 3), (1, 4)]).gaps.size == 3 }
 
 test "every stream climbs, and no gap is both an inlet and an outlet" (choices: List<u8>) {
   var wall = Wall()

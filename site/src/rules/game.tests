@@ -1,5 +1,5 @@
 import random
-import ./helpers { brick_at, counts, kiln_without, lower_to, nth_brick, pass_minutes, pull_all }
+import ./helpers { counts, kiln_without, lower_to, nth_brick, pass_minutes, pull_all }
 
 fn game_at(kiln: Kiln, x: F64, y: F64) -> Game {
   Game { marked_gap: kiln.marked_gap(), kiln, hand: Hand(Point { x, y }, 0, []) }
@@ -7,20 +7,18 @@ fn game_at(kiln: Kiln, x: F64, y: F64) -> Game {
 
 test "a press pulls the brick beneath the hand, and a second press there finds nothing" {
   var game = Game(:first_light, 1)
-  expect game.press() == [:pulled(brick_at(game.kiln.wall, 10, 4))]
+  expect game.press() == [:pulled(nth_brick(11, 2))]
   expect game.press() == [:missed]
   expect game.kiln.wall.tally().removed == 1
 }
 
 test "a press reports the bricks that it brings down" {
   var game = game_at(Kiln(:first_light), 0.5, 2.5)
-  wall = Kiln(:first_light).wall
-  expect game.press() == [:pulled(brick_at(wall, 2, 0)), :fell(brick_at(wall, 3, 0))]
+  expect game.press() == [:pulled(nth_brick(3, 1)), :fell(nth_brick(4, 1))]
 }
 
 test "a press on a pot lifts it, or says why it can't" {
-  var kiln = Kiln(:first_light)
-  pull_all(edit kiln, [(8, 4)])
+  var kiln = kiln_without(:first_light, [(9, 3)])
   var game = game_at(kiln, 4.5, 8.5)
   expect game.press() == [:hemmed_in(0)]
   lower_to(edit game.kiln, 7)
@@ -103,7 +101,7 @@ fn bring_hand(edit game: Game, brick: Int) {
   }
 }
 
-fn press_at(edit game: Game, brick: Int) -> List<Event> {
+fn press_on(edit game: Game, brick: Int) -> List<Event> {
   bring_hand(edit game, brick)
   game.press()
 }
@@ -111,45 +109,45 @@ fn press_at(edit game: Game, brick: Int) -> List<Event> {
 test "a press on the marked gap puts its brick back, three times and no more" {
   (top, low) = (nth_brick(11, 1), nth_brick(1, 3))
   var game = Game(:top_heavy, 1)
-  expect press_at(edit game, top) == [:pulled(top)] and press_at(edit game, top) == [:missed]
+  expect press_on(edit game, top) == [:pulled(top)] and press_on(edit game, top) == [:missed]
   for _ in 0..3 {
-    expect press_at(edit game, low) == [:pulled(low)]
-    expect press_at(edit game, low) == [:put_back(low)] and counts(game.kiln) == (66, 1, 0)
+    expect press_on(edit game, low) == [:pulled(low)]
+    expect press_on(edit game, low) == [:put_back(low)] and counts(game.kiln) == (66, 1, 0)
   }
 
-  expect press_at(edit game, low) == [:pulled(low)] and game.kiln.pace(0) == 219
-  expect press_at(edit game, low) == [:missed] and counts(game.kiln) == (65, 2, 0)
+  expect press_on(edit game, low) == [:pulled(low)] and game.kiln.pace(0) == 219
+  expect press_on(edit game, low) == [:missed] and counts(game.kiln) == (65, 2, 0)
 }
 
 test "a press on a gap that helps, but isn't the marked one, puts nothing back" {
   var game = game_at(kiln_without(:kitchen_ware, [(3, 2), (8, 4), (2, 4)]), 0.0, 0.0)
-  expect press_at(edit game, nth_brick(3, 2)) == [:hemmed_in(4)] and counts(game.kiln) == (64, 3, 0)
+  expect press_on(edit game, nth_brick(3, 2)) == [:hemmed_in(4)] and counts(game.kiln) == (64, 3, 0)
 
   // The bowl is behind this one, but isn't ready.
-  expect press_at(edit game, nth_brick(8, 4)) == [:put_back(nth_brick(8, 4))]
+  expect press_on(edit game, nth_brick(8, 4)) == [:put_back(nth_brick(8, 4))]
 }
 
 test "a second press can't reverse the first until the hand has left the brick's place" {
   low = nth_brick(1, 3)
   var game = game_at(kiln_without(:top_heavy, [(11, 1)]), 0.0, 0.0)
-  expect press_at(edit game, low) == [:pulled(low)]
+  expect press_on(edit game, low) == [:pulled(low)]
   _ = game.advance(100.0)
   expect game.kiln.marked_gap() == low and game.target() == :nothing and game.press() == [:missed]
-  expect press_at(edit game, low) == [:put_back(low)]
+  expect press_on(edit game, low) == [:put_back(low)]
 
   // Moving about within the place isn't leaving it.
   game.hand = Hand(Point { x: 4.0, y: 0.99 }, 0, [])
   _ = game.advance(100.0)
   expect game.target() == :nothing and game.forecast().shocked.is_empty()
   expect game.press() == [:missed] and counts(game.kiln) == (66, 1, 0)
-  expect press_at(edit game, low) == [:pulled(low)]
+  expect press_on(edit game, low) == [:pulled(low)]
 }
 
 test "over the marked gap, a ready pot is lifted first, but only if it's beneath the hand" {
   (bottle, gap) = (2, nth_brick(5, 3))
   var kiln = kiln_without(:top_heavy, [(7, 4), (7, 3), (6, 4), (5, 4), (5, 3), (2, 3)])
   while not kiln.can_lift(bottle) { kiln.tick() }
-  for (course, nth) in [(8, 2), (11, 4)] { kiln.pull(nth_brick(course, nth)) }
+  pull_all(edit kiln, [(8, 2), (11, 4)])
   expect kiln.marked_gap() == gap
 
   // The bottle is behind the right half of the gap.
@@ -195,12 +193,12 @@ test "a mark is news with the warning that it comes with, and again as it goes" 
 test "after a brick has gone back, the mark is news only if there's another" {
   var game = game_at(kiln_without(:top_heavy, [(11, 1), (1, 3)]), 0.0, 0.0)
   _ = game.advance(100.0)
-  expect press_at(edit game, nth_brick(1, 3)) == [:put_back(nth_brick(1, 3))]
+  expect press_on(edit game, nth_brick(1, 3)) == [:put_back(nth_brick(1, 3))]
   expect not game.advance(100.0).has(:unmarked)
 
   game = game_at(kiln_without(:great_fair, [(2, 4), (5, 2), (10, 4)]), 0.0, 0.0)
   _ = game.advance(100.0)
-  expect press_at(edit game, nth_brick(5, 2)) == [:put_back(nth_brick(5, 2)), :marked]
+  expect press_on(edit game, nth_brick(5, 2)) == [:put_back(nth_brick(5, 2)), :marked]
 }
 
 fn hurried(take game: Game) -> Game {
@@ -252,7 +250,7 @@ test "a hurried clock slows for the first three seconds of a warning, and no lon
 test "a hurried clock speeds up as soon as a short warning has passed" {
   var game = hurried(game_at(kiln_without(:top_heavy, [(11, 1), (1, 3)]), 0.0, 0.0))
   expect pass_frames(edit game, 5, 100.0) == 5
-  expect press_at(edit game, nth_brick(1, 3)) == [:put_back(nth_brick(1, 3))]
+  expect press_on(edit game, nth_brick(1, 3)) == [:put_back(nth_brick(1, 3))]
   expect pass_frames(edit game, 10, 100.0) == 10 and pass_frames(edit game, 10, 100.0) == 40
 }
 

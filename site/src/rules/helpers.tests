@@ -1,33 +1,34 @@
+// Helpers for the tests of the rules. A brick is named by its course, from the floor, and its place
+// in that course, from the left. Both count from 1, so (11, 1) is the top left brick.
 import ./firings { Firing }
+import ./game { Game }
 import ./kiln { Kiln }
 import ./wall { Wall }
 
-// The index of the brick in `course` that covers the half brick starting at `x`.
-pub fn brick_at(wall: Wall, course: Int, x: Int) -> Int {
-  wall.bricks.find_where(it => it.slot.course == course and it.slot.left <= x < it.slot.right)
-    else panic("there is no brick there")
+// The brick's index in the wall.
+pub fn nth_brick(course: Int, nth: Int) -> Int {
+  bricks = Wall().bricks
+  first = bricks.count(it => it.slot.course < course - 1)
+  if not (1 <= nth <= bricks.count(it => it.slot.course == course - 1)) {
+    panic("there is no such brick")
+  }
+
+  first + nth - 1
 }
 
-// A new wall, less the bricks at each (course, x).
-pub fn wall_without(places: [(Int, Int)]) -> Wall {
+pub fn wall_without(bricks: [(Int, Int)]) -> Wall {
   var wall = Wall()
-  for (course, x) in places { wall.pull(brick_at(wall, course, x)) }
+  for (course, nth) in bricks { wall.pull(nth_brick(course, nth)) }
   wall
 }
 
-pub fn pull_all(edit kiln: Kiln, places: [(Int, Int)]) {
-  for (course, x) in places { kiln.pull(brick_at(kiln.wall, course, x)) }
+pub fn pull_all(edit kiln: Kiln, bricks: [(Int, Int)]) {
+  for (course, nth) in bricks { kiln.pull(nth_brick(course, nth)) }
 }
 
-// The index of a brick by its course and its place from the left, both counted from 1.
-pub fn nth_brick(course: Int, nth: Int) -> Int {
-  brick_at(Wall(), course - 1, max(0, course - 9)) + nth - 1
-}
-
-// A new kiln, less the bricks at each (course, nth).
 pub fn kiln_without(firing: Firing, bricks: [(Int, Int)]) -> Kiln {
   var kiln = Kiln(firing)
-  for (course, nth) in bricks { kiln.pull(nth_brick(course, nth)) }
+  pull_all(edit kiln, bricks)
   kiln
 }
 
@@ -46,4 +47,9 @@ pub fn lower_to(edit kiln: Kiln, courses: Int) {
   for i in reverse 0..kiln.wall.bricks.size {
     if kiln.wall.is_standing(i) and kiln.wall.bricks[i].slot.course >= courses { kiln.pull(i) }
   }
+}
+
+// Whether the hand has reached its stop.
+pub fn is_resting(game: Game) -> Bool {
+  game.hand.position().distance_to(game.hand.route[0]) < 0.001
 }

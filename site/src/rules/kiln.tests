@@ -1,5 +1,5 @@
 import random
-import ./helpers { brick_at, counts, kiln_without, lower_to, nth_brick, pass_minutes, pull_all }
+import ./helpers { counts, kiln_without, lower_to, nth_brick, pass_minutes, pull_all }
 import ./sale { sell }
 
 test "a kiln that's left shut is still too hot at market time, but nothing is harmed" {
@@ -34,8 +34,8 @@ test "lifting the last pot empties the kiln" {
 
 test "an early draft cracks the thick crock in its path, and spares it from the other side" {
   var rash = Kiln(:kitchen_ware), careful = Kiln(:kitchen_ware)
-  pull_all(edit rash, [(10, 2), (9, 1), (0, 2), (1, 1)])
-  pull_all(edit careful, [(10, 8), (9, 9), (0, 8), (1, 9)])
+  pull_all(edit rash, [(11, 1), (10, 1), (1, 2), (2, 2)])
+  pull_all(edit careful, [(11, 4), (10, 5), (1, 5), (2, 6)])
   pass_minutes(edit rash, 30)
   pass_minutes(edit careful, 30)
   expect rash.wares[4].pot.condition == :cracked
@@ -43,8 +43,7 @@ test "an early draft cracks the thick crock in its path, and spares it from the 
 }
 
 test "a tick cools each pot by the air that reaches its own place" {
-  var kiln = Kiln(:kitchen_ware)
-  pull_all(edit kiln, [(10, 8), (0, 8)])
+  var kiln = kiln_without(:kitchen_ware, [(11, 4), (1, 5)])
   kiln.tick()
 
   // Each is 800° above the air, and loses that times its exposure over 10,000 * (mm + 12). The jug
@@ -54,45 +53,41 @@ test "a tick cools each pot by the air that reaches its own place" {
 }
 
 test "the tenth fallen brick is a collapse" {
-  var kiln = Kiln(:first_light)
-  pull_all(edit kiln, [(0, 2), (0, 4), (0, 6), (0, 8), (8, 0)])
+  var kiln = kiln_without(:first_light, [(1, 2), (1, 3), (1, 4), (1, 5), (9, 1)])
   expect kiln.wall.tally().fallen == 6 and kiln.ending() is none
-  pull_all(edit kiln, [(4, 0), (6, 10), (4, 10)])
+  pull_all(edit kiln, [(5, 1), (7, 6), (5, 6)])
   expect kiln.wall.tally().fallen == 9 and kiln.ending() is none
-  pull_all(edit kiln, [(2, 10)])
+  pull_all(edit kiln, [(3, 6)])
   expect kiln.wall.tally().fallen == 10 and kiln.ending() == some(:collapse)
 }
 
 test "the forecast names the bricks that would fall and the pots that would be shocked" {
-  var kiln = Kiln(:kitchen_ware)
-  pull_all(edit kiln, [(10, 2)])
+  var kiln = kiln_without(:kitchen_ware, [(11, 1)])
 
   // The teapot and the crock are on the left, and so is the cup, which is thin enough to bear it.
-  expect kiln.forecast(brick_at(kiln.wall, 0, 2)) == Forecast { falling: [], shocked: [2, 4] }
+  expect kiln.forecast(nth_brick(1, 2)) == Forecast { falling: [], shocked: [2, 4] }
 
   // From the far corner, the draft slants across the jug.
-  expect kiln.forecast(brick_at(kiln.wall, 0, 10))
-    == Forecast { falling: [brick_at(kiln.wall, 1, 11)], shocked: [3] }
+  expect kiln.forecast(nth_brick(1, 6)) == Forecast { falling: [nth_brick(2, 7)], shocked: [3] }
 }
 
 test "the forecast warns against making a bad draft worse, but not against leaving it as it is" {
-  var kiln = Kiln(:first_light)
-  pull_all(edit kiln, [(10, 6), (0, 6)])
+  var kiln = kiln_without(:first_light, [(11, 3), (1, 4)])
   expect kiln.pace(2) > 100
-  expect kiln.forecast(brick_at(kiln.wall, 1, 5)).shocked == [2]
-  expect kiln.forecast(brick_at(kiln.wall, 8, 0)).shocked.is_empty()
+  expect kiln.forecast(nth_brick(2, 4)).shocked == [2]
+  expect kiln.forecast(nth_brick(9, 1)).shocked.is_empty()
 }
 
 test "the forecast warns of a pull that adds a little to a strained pot's draft, and so crazes it" {
   jug = 2
   var kiln = Kiln(:great_fair)
-  for (ticks, place) in [(27, (1, 1)), (28, (6, 0)), (25, (4, 2))] {
+  for (ticks, place) in [(27, (2, 2)), (28, (7, 1)), (25, (5, 2))] {
     for _ in 0..ticks { kiln.tick() }
     pull_all(edit kiln, [place])
   }
 
   pass_minutes(edit kiln, 2)
-  brick = brick_at(kiln.wall, 3, 0)
+  brick = nth_brick(4, 1)
   var left_alone = copy kiln, pulled = copy kiln
   pulled.pull(brick)
 

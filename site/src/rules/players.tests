@@ -1,6 +1,7 @@
 // Three ways of playing, which check that each firing can be won, and can't be won carelessly.
 import ./firings { Firing }
 import ./game { Game }
+import ./helpers { is_resting }
 import ./kiln { Kiln }
 
 type Style = careful | top_down | reckless
@@ -31,9 +32,8 @@ fn play(firing: Firing, style: Style, seed: Int) -> Kiln {
   var game = Game(firing, seed), was_resting = false
   while game.kiln.ending() is none {
     _ = game.advance(100.0)
-    is_resting = game.hand.position().distance_to(game.hand.route[0]) < 0.001
-    if is_resting and not was_resting and wants_to_press(game, style) { _ = game.press() }
-    was_resting = is_resting
+    if is_resting(game) and not was_resting and wants_to_press(game, style) { _ = game.press() }
+    was_resting = is_resting(game)
   }
 
   game.kiln

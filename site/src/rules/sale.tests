@@ -1,4 +1,4 @@
-import ./helpers { lower_to, pass_minutes, pull_all }
+import ./helpers { kiln_without, lower_to, pass_minutes, pull_all }
 
 fn lift_all(edit kiln: Kiln) {
   for i in 0..kiln.wares.size {
@@ -27,7 +27,7 @@ test "a flawless unloading earns every price, a bonus and three stars" {
 
 test "a fallen brick costs two coins and a star" {
   var kiln = patient_kiln()
-  pull_all(edit kiln, [(2, 0)])
+  pull_all(edit kiln, [(3, 1)])
   lift_all(edit kiln)
   expect sell(kiln)
     == Sale { pots: 54, early_bonus: 9, breakage: 2, total: 61, stars: [:emptied, :unharmed] }
@@ -51,7 +51,6 @@ test "a crazed pot sells for half, and a cracked one for nothing" {
 }
 
 test "breakage never leaves the potter in debt" {
-  var kiln = Kiln(:first_light)
-  pull_all(edit kiln, [(2, 0)])
+  var kiln = kiln_without(:first_light, [(3, 1)])
   expect sell(kiln) == Sale { pots: 0, early_bonus: 0, breakage: 2, total: 0, stars: [] }
 }

@@ -1,4 +1,4 @@
-import ./helpers { brick_at, wall_without }
+import ./helpers { nth_brick, wall_without }
 
 test "the door is 67 bricks, which fill each course from side to side" {
   wall = Wall()
@@ -28,24 +28,23 @@ test "a brick rests only on those that it overlaps in the course just below" {
 }
 
 test "one brick beneath is enough to stand on" {
-  expect wall_without([(0, 4)]).tally() == Tally { standing: 66, removed: 1, fallen: 0 }
+  expect wall_without([(1, 3)]).tally() == Tally { standing: 66, removed: 1, fallen: 0 }
 }
 
 test "a brick falls when both of the bricks beneath it have gone" {
-  wall = wall_without([(0, 4), (0, 6)])
-  expect wall.fallen_since(Wall()) == [brick_at(wall, 1, 5)]
+  wall = wall_without([(1, 3), (1, 4)])
+  expect wall.fallen_since(Wall()) == [nth_brick(2, 4)]
 }
 
 test "a half brick falls with the only brick that it rests on" {
-  wall = wall_without([(2, 0)])
-  expect wall.fallen_since(Wall()) == [brick_at(wall, 3, 0)]
+  wall = wall_without([(3, 1)])
+  expect wall.fallen_since(Wall()) == [nth_brick(4, 1)]
 }
 
 test "a fall spreads upward" {
-  before = wall_without([(0, 2), (0, 6)])
-  wall = wall_without([(0, 2), (0, 6), (0, 4)])
-  expect wall.fallen_since(before)
-    == [brick_at(wall, 1, 3), brick_at(wall, 1, 5), brick_at(wall, 2, 4)]
+  before = wall_without([(1, 2), (1, 4)])
+  wall = wall_without([(1, 2), (1, 4), (1, 3)])
+  expect wall.fallen_since(before) == [nth_brick(2, 3), nth_brick(2, 4), nth_brick(3, 3)]
 }
 
 test "nothing falls if the wall is taken down from the top" {
@@ -55,27 +54,27 @@ test "nothing falls if the wall is taken down from the top" {
 }
 
 test "only a removed brick with support can go back" {
-  wall = wall_without([(1, 5), (0, 4), (0, 6), (2, 0)])
-  places = [(0, 4), (2, 0), (1, 5), (3, 0), (5, 5)]
-  expect places.map(((course, x)) => wall.can_put_back(brick_at(wall, course, x)))
+  wall = wall_without([(2, 4), (1, 3), (1, 4), (3, 1)])
+  places = [(1, 3), (3, 1), (2, 4), (4, 1), (6, 4)]
+  expect places.map(((course, nth)) => wall.can_put_back(nth_brick(course, nth)))
     == [true, true, false, false, false]
-  expect wall.with_back(brick_at(wall, 0, 4)).can_put_back(brick_at(wall, 1, 5))
+  expect wall.with_back(nth_brick(1, 3)).can_put_back(nth_brick(2, 4))
 }
 
 test "a fallen brick stays fallen when one goes back beneath it, and its gap can't be filled" {
-  var wall = wall_without([(2, 0)])
-  wall.put_back(brick_at(wall, 2, 0))
+  var wall = wall_without([(3, 1)])
+  wall.put_back(nth_brick(3, 1))
   expect wall.tally() == Tally { standing: 66, removed: 0, fallen: 1 }
-  expect not wall.can_put_back(brick_at(wall, 3, 0))
+  expect not wall.can_put_back(nth_brick(4, 1))
 }
 
 test "a brick that was put back gives support, and can fall" {
-  var wall = wall_without([(1, 5)])
-  wall.put_back(brick_at(wall, 1, 5))
-  wall.pull(brick_at(wall, 1, 3))
+  var wall = wall_without([(2, 4)])
+  wall.put_back(nth_brick(2, 4))
+  wall.pull(nth_brick(2, 3))
   expect wall.tally().fallen == 0
-  for x in [4, 6] { wall.pull(brick_at(wall, 0, x)) }
-  expect wall.fallen_since(Wall()) == [brick_at(wall, 1, 5), brick_at(wall, 2, 4)]
+  for nth in [3, 4] { wall.pull(nth_brick(1, nth)) }
+  expect wall.fallen_since(Wall()) == [nth_brick(2, 4), nth_brick(3, 3)]
 }
 
 // A slow model, which looks for a path of unpulled bricks down to the floor, half brick by half
