@@ -1,17 +1,15 @@
-import test_tabs { BrowserTab, becomes_true, css, open_blank_tab, wait }
-import ./driving { open_game, tally }
+import test_tabs { becomes_true, css, wait }
+import ./driving { clock, is_on, open_game, tally }
 
 with test_tabs
-
-fn clock(tab: BrowserTab) -> List<Text> { tab.texts(css(".clock strong, .clock span")) }
 
 test "the clock waits for the first press, which pulls nothing" {
   tab = open_game()
   wait(3s)
   tab.click("Start unbricking")
-  expect clock(tab) == ["6:00", "120 min to market"]
+  expect clock(tab) == "6:00" and tab.is_visible("120 min to market")
   wait(3500ms)
-  expect clock(tab) == ["6:03", "117 min to market"]
+  expect clock(tab) == "6:03" and tab.is_visible("117 min to market")
   expect tally(tab) == ["67", "0", "0 of 10"]
 }
 
@@ -61,10 +59,10 @@ test "a pause stops the clock, and the press that ends it pulls nothing" {
   wait(2500ms)
   tab.press("p")
   wait(5s)
-  expect tab.is_visible("Carry on") and clock(tab)[0] == "6:02"
+  expect tab.is_visible("Carry on") and clock(tab) == "6:02"
   tab.press("space")
   wait(1s)
-  expect clock(tab)[0] == "6:03" and tally(tab)[1] == "0"
+  expect clock(tab) == "6:03" and tally(tab)[1] == "0"
 }
 
 test "a slow frame counts for only a tenth of a second" {
@@ -73,7 +71,7 @@ test "a slow frame counts for only a tenth of a second" {
   wait(1s)
   tab.press("space")
   wait(25s)
-  expect clock(tab) == ["6:02", "118 min to market"]
+  expect clock(tab) == "6:02" and tab.is_visible("118 min to market")
 }
 
 test "leaving the tab pauses the game" {
@@ -83,7 +81,7 @@ test "leaving the tab pauses the game" {
   wait(10s)
   tab.show()
   wait(2s)
-  expect tab.is_visible("Carry on") and clock(tab)[0] == "6:00"
+  expect tab.is_visible("Carry on") and clock(tab) == "6:00"
 }
 
 test "a change in the page's visibility pauses the game, even with no loss of focus" {
@@ -101,7 +99,7 @@ test "leaving the window pauses the game, though the page is still in view" {
   tab.press("space")
   for _ in ["Hurry", "Pause", "Mute", "Pull"] { tab.press("tab") }
   wait(1500ms)
-  expect tab.is_focused(css("#press")) and not tab.is_visible("Paused") and clock(tab)[0] == "6:01"
+  expect tab.is_focused(css("#press")) and not tab.is_visible("Paused") and clock(tab) == "6:01"
 
   // Tabbing past the last control takes the focus out of the window, as choosing another one does.
   tab.press("tab")
@@ -121,7 +119,7 @@ test "P ends a pause as well as starting one, but doesn't start a game" {
   expect tab.is_visible("Paused")
   tab.press("p")
   wait(1500ms)
-  expect not tab.is_visible("Paused") and clock(tab)[0] == "6:01"
+  expect not tab.is_visible("Paused") and clock(tab) == "6:01"
 }
 
 test "starting over rebuilds the wall and winds back the clock" {
@@ -133,14 +131,12 @@ test "starting over rebuilds the wall and winds back the clock" {
   tab.click("Start over")
   tab.click("Give up")
   tab.click("Start unbricking")
-  expect tally(tab) == ["67", "0", "0 of 10"] and clock(tab)[0] == "6:00"
+  expect tally(tab) == ["67", "0", "0 of 10"] and clock(tab) == "6:00"
 }
 
 test "on a phone, all seven pots are in view and a tap pulls one brick" {
-  tab = open_blank_tab()
-  tab.add_touch_screen()
+  tab = open_game(pointer: :finger)
   tab.resize(390, 760)
-  tab.visit("/")
   tab.click("The great fair")
   tab.tap("Start unbricking")
   tab.tap(css("#press"))
@@ -152,13 +148,13 @@ test "on a phone, all seven pots are in view and a tap pulls one brick" {
 
 test "muting is remembered, and doesn't start the game" {
   tab = open_game()
-  expect tab.attribute("Mute", "aria-pressed") == "false"
+  expect not is_on(tab, "Mute")
   tab.press("m")
   expect tab.is_visible("Start unbricking")
   tab.reload()
-  expect tab.attribute("Mute", "aria-pressed") == "true"
+  expect is_on(tab, "Mute")
   tab.click("Mute")
-  expect tab.attribute("Mute", "aria-pressed") == "false"
+  expect not is_on(tab, "Mute")
 }
 
 test "a held key pulls only one brick" {

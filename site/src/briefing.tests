@@ -1,5 +1,5 @@
 import test_tabs { css, wait }
-import ./driving { open_game }
+import ./driving { clock, open_game }
 
 with test_tabs
 
@@ -9,7 +9,7 @@ test "choosing a firing packs its pots and sets its clock" {
   tab.click("Overslept")
   expect tab.is_visible("It's late, but these pots are thin. Be bold with the low bricks.")
   tab.press("space")
-  expect tab.texts(css(".clock strong")) == ["6:20"]
+  expect clock(tab) == "6:20"
   expect tab.texts(css(".wares .degrees")) == ["860°", "860°", "860°", "860°", "860°"]
 }
 

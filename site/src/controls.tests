@@ -1,9 +1,7 @@
 import test_tabs { BrowserTab, css, wait }
-import ./driving { open_game, tally }
+import ./driving { clock, is_on, open_game, tally }
 
 with test_tabs
-
-fn time(tab: BrowserTab) -> Text { tab.texts(css(".clock strong"))[0] }
 
 // First light at 6:03, with one brick pulled.
 fn open_game_under_way() -> BrowserTab {
@@ -27,17 +25,17 @@ test "a second click in the very spot that paused the game carries it on" {
   expect tab.is_visible("Paused")
   click_where_the_pointer_is(tab)
   expect not tab.is_visible("Start unbricking") and not tab.is_visible("Paused")
-  expect time(tab) == "6:03" and tally(tab) == ["66", "1", "0 of 10"]
+  expect clock(tab) == "6:03" and tally(tab) == ["66", "1", "0 of 10"]
   expect tab.is_focused("Pause")
   wait(1s)
-  expect time(tab) == "6:04"
+  expect clock(tab) == "6:04"
 }
 
 const question = "Give up this unloading?"
 
 fn expect_the_same_pause(tab: BrowserTab) {
   expect not tab.is_visible(question) and tab.is_visible("Paused")
-  expect time(tab) == "6:03" and tally(tab) == ["66", "1", "0 of 10"]
+  expect clock(tab) == "6:03" and tally(tab) == ["66", "1", "0 of 10"]
 }
 
 test "Start over asks first, and Escape or Keep going goes back to the same pause" {
@@ -86,7 +84,7 @@ test "giving up goes back to the first screen, and saves no record" {
   expect tab.is_checked("First light") and tab.texts(css("fieldset small")) == ["30 coins"]
   expect tab.stored(:local, "records") == records
   tab.click("Start unbricking")
-  expect time(tab) == "6:00" and tally(tab) == ["67", "0", "0 of 10"]
+  expect clock(tab) == "6:00" and tally(tab) == ["67", "0", "0 of 10"]
 }
 
 test "Space works the button that was tabbed to, and pulls nothing" {
@@ -100,7 +98,7 @@ test "Space works the button that was tabbed to, and pulls nothing" {
   expect not tab.is_visible("Paused") and tally(tab)[0] == "67"
   tab.press("tab")
   tab.press("space")
-  expect tab.attribute("Mute", "aria-pressed") == "true" and tally(tab)[0] == "67"
+  expect is_on(tab, "Mute") and tally(tab)[0] == "67"
 }
 
 test "clicking Mute leaves Space to the game" {
@@ -108,7 +106,7 @@ test "clicking Mute leaves Space to the game" {
   tab.press("space")
   tab.click("Mute")
   tab.press("space")
-  expect tab.attribute("Mute", "aria-pressed") == "true" and tally(tab) == ["66", "1", "0 of 10"]
+  expect is_on(tab, "Mute") and tally(tab) == ["66", "1", "0 of 10"]
 }
 
 test "after a click on Pause, one Space carries on and the next pulls a brick" {
@@ -133,7 +131,7 @@ test "Space starts the game after a firing is chosen by the arrow keys, a click 
   }
 
   tab.press("space")
-  expect time(tab) == "5:50" and tab.attribute("Mute", "aria-pressed") == "false"
+  expect clock(tab) == "5:50" and not is_on(tab, "Mute")
 }
 
 test "Space starts the game after the results, though Mute was tabbed to before them" {
@@ -146,7 +144,7 @@ test "Space starts the game after the results, though Mute was tabbed to before 
   wait(103s)
   if way_out == "escape" { tab.press("escape") } else { tab.press_in(way_out, "space") }
   tab.press("space")
-  expect tab.attribute("Mute", "aria-pressed") == "false" and time(tab) == first_time
+  expect not is_on(tab, "Mute") and clock(tab) == first_time
 }
 
 test "a held key works a button once, and only the one that it went down on" {
@@ -157,7 +155,7 @@ test "a held key works a button once, and only the one that it went down on" {
   tab.press("shift+tab")
   tab.key_repeat(key)
   tab.key_up(key)
-  expect tally(tab)[1] == "1" and tab.attribute("Mute", "aria-pressed") == "false"
+  expect tally(tab)[1] == "1" and not is_on(tab, "Mute")
   hurrying = css("[aria-label=Hurry][aria-pressed=true]")
   signs: List<(Text, Text)> = [("Pause", "Paused"), ("Hurry", hurrying), ("Start over", question)]
   for (button, sign) in signs {

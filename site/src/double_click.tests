@@ -1,6 +1,6 @@
 // A click that closes the question or the results uncovers whatever lay beneath its button.
-import test_tabs { BrowserTab, css, open_blank_tab, wait }
-import ./driving { open_game, tally }
+import test_tabs { BrowserTab, css, wait }
+import ./driving { Pointer, big_button, open_game, tally }
 
 with test_tabs
 
@@ -11,28 +11,19 @@ test "a double click on Give up leaves the first screen showing" {
   tab.click("Start over")
   wait(1s)
   tab.double_click("Give up")
-  expect tab.texts(css("#press")) == ["Start unbricking"]
+  expect big_button(tab) == "Start unbricking"
 }
 
 // `leads_to` is what the big button says afterward, and `chosen` is the firing if one's on offer.
-table Button | label: Str    | leads_to: Str      | chosen: Str? {
-  give_up    | "Give up"     | "Start unbricking" | "Overslept"
-  keep_going | "Keep going"  | "Carry on"         | none
-  try_again  | "Try again"   | "Start unbricking" | "Overslept"
-  next       | "Next firing" | "Start unbricking" | "The great fair"
-}
-
-type Pointer = mouse | finger
-
-fn open_with(pointer: Pointer) -> BrowserTab {
-  tab = open_blank_tab()
-  if pointer == :finger { tab.add_touch_screen() }
-  tab.visit("/")
-  tab
+table DialogButton | label: Str    | leads_to: Str      | chosen: Str? {
+  give_up          | "Give up"     | "Start unbricking" | "Overslept"
+  keep_going       | "Keep going"  | "Carry on"         | none
+  try_again        | "Try again"   | "Start unbricking" | "Overslept"
+  next             | "Next firing" | "Start unbricking" | "The great fair"
 }
 
 // Plays Overslept until the button shows, and gives its middle in a window of this size.
-fn bring_up(tab: BrowserTab, button: Button, width: Int, height: Int) -> (F64, F64) {
+fn bring_up(tab: BrowserTab, button: DialogButton, width: Int, height: Int) -> (F64, F64) {
   // A small window is quicker to draw.
   tab.resize(320, 256)
   tab.reload()
@@ -75,12 +66,12 @@ fn all_that_shows(tab: BrowserTab) -> (Text, List<Text>) {
 // In one or another of these, a button lies over the kiln, the big button, a firing or a gauge.
 const windows: List<(Int, Int)> = [(1920, 1080), (1280, 800), (360, 640), (640, 360)]
 
-fn expect_one_effect(button: Button, pointer: Pointer) {
-  tab = open_with(pointer)
+fn expect_one_effect(button: DialogButton, pointer: Pointer) {
+  tab = open_game(pointer: pointer)
   for (width, height) in windows {
     (x, y) = bring_up(tab, button, width, height)
     press_at(tab, pointer, x, y)
-    expect tab.texts(css("#press")) == [button.leads_to]
+    expect big_button(tab) == button.leads_to
     if button.chosen is some(firing) { expect tab.is_checked(firing) }
     after_one = all_that_shows(tab)
     wait(150ms)
@@ -98,18 +89,18 @@ fn expect_one_effect(button: Button, pointer: Pointer) {
 
 test "a second or third press on a button of the question does nothing" {
   set_time_limit(240s)
-  expect_one_effect(each(Button.give_up, :keep_going), each(Pointer.mouse, :finger))
+  expect_one_effect(each(DialogButton.give_up, :keep_going), each(Pointer.mouse, :finger))
 }
 
 test "a second or third press on a button of the results does nothing" {
   set_time_limit(400s)
-  expect_one_effect(each(Button.try_again, :next), each(Pointer.mouse, :finger))
+  expect_one_effect(each(DialogButton.try_again, :next), each(Pointer.mouse, :finger))
 }
 
 test "half a second later, a press in the very same spot counts" {
   set_time_limit(120s)
   pointer = each(Pointer.mouse, :finger)
-  tab = open_with(pointer)
+  tab = open_game(pointer: pointer)
   (x, y) = bring_up(tab, :give_up, 1280, 800)
   press_at(tab, pointer, x, y)
   wait(510ms)
@@ -120,9 +111,13 @@ test "half a second later, a press in the very same spot counts" {
 
 test "keys work at once after a click on one, and so does a press on the kiln in play" {
   set_time_limit(240s)
-  (button, key) =
-    each((Button.give_up, "space"), (:keep_going, "p"), (:try_again, "space"), (:next, "space"))
-  tab = open_with(:mouse)
+  (button, key) = each(
+    (DialogButton.give_up, "space"),
+    (:keep_going, "p"),
+    (:try_again, "space"),
+    (:next, "space"),
+  )
+  tab = open_game()
   (x, y) = bring_up(tab, button, 1280, 800)
   press_at(tab, :mouse, x, y)
   tab.press(key)
@@ -132,7 +127,7 @@ test "keys work at once after a click on one, and so does a press on the kiln in
 }
 
 test "a click isn't ignored after one of them was worked by a key" {
-  tab = open_with(:mouse)
+  tab = open_game()
   (x, y) = bring_up(tab, :give_up, 1280, 800)
   tab.press_in("Give up", "enter")
   press_at(tab, :mouse, x, y)

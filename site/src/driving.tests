@@ -1,8 +1,16 @@
 // Helpers for the page tests, which play by what the page shows.
-import test_tabs { BoundingBox, BrowserTab, TestColor, css, open_tab, wait }
+import test_tabs { BoundingBox, BrowserTab, css, open_blank_tab, wait }
+import ./rules/firings { Firing }
 
-pub fn open_game() -> BrowserTab {
-  tab = open_tab("/")
+pub type Pointer = mouse | finger
+
+// With a finger it's on a touch screen, which has larger text and buttons. `records` is the JSON
+// that the browser has saved.
+pub fn open_game(pointer: Pointer = :mouse, records: Str? = none) -> BrowserTab {
+  tab = open_blank_tab()
+  if pointer == :finger { tab.add_touch_screen() }
+  if records is some(json) { tab.store(:local, "records", json) }
+  tab.visit("/")
 
   // A small window and few frames keep a whole game quick to play.
   tab.resize(640, 400)
@@ -10,15 +18,34 @@ pub fn open_game() -> BrowserTab {
   tab
 }
 
+// Opens the page, chooses a firing and starts its clock.
+pub fn start_game(firing: Firing, pointer: Pointer = :mouse) -> BrowserTab {
+  tab = open_game(pointer: pointer)
+  tab.click(firing.title)
+  tab.press("space")
+  tab
+}
+
+// Such as "6:20", or "6:20 ×4" while it runs fast.
+pub fn clock(tab: BrowserTab) -> Text { tab.texts(css(".clock strong, .clock .speed")).join(" ") }
+
+pub fn big_button(tab: BrowserTab) -> Text {
+  [label] = tab.texts(css("#press")) else panic("there isn't one big button")
+  label
+}
+
+// Whether Hurry, Pause or Mute is on. This finds it even behind the question.
+pub fn is_on(tab: BrowserTab, button: Str) -> Bool {
+  match tab.attribute(css("[aria-label={button}]"), "aria-pressed") {
+    some("true") => true
+    some("false") => false
+    else => panic("the button doesn't say whether it's on")
+  }
+}
+
 pub fn tally(tab: BrowserTab) -> List<Text> { tab.texts(css(".tally dd")) }
 
 pub fn put_backs(tab: BrowserTab) -> List<Text> { tab.texts(css(".put-backs dd")) }
-
-// How many pixels high a course of bricks is drawn.
-pub fn course_pixels(tab: BrowserTab) -> F64 {
-  box = tab.bounding_box(css("#kiln"))
-  min(box.width / 15.8, box.height / 19.0)
-}
 
 // Boxes are measured in fractions of a pixel, which may have been rounded either way.
 pub fn is_within(inner: BoundingBox, outer: BoundingBox) -> Bool {
@@ -38,20 +65,10 @@ pub fn window_of(width: Int, height: Int) -> BoundingBox {
   BoundingBox { x: 0.0, y: 0.0, width: F64(width), height: F64(height) }
 }
 
-// The color at a place on the door, in half bricks from the left and courses from the floor.
-pub fn color_at(tab: BrowserTab, x: F64, y: F64) -> TestColor {
-  (box, scale) = (tab.bounding_box(css("#kiln")), course_pixels(tab))
-  tab.color_at(
-    css("#kiln"),
-    box.width / 2.0 + (x - 6.0) * scale,
-    box.height / 2.0 - (y - 5.2) * scale,
-  )
-}
-
 // Plays to the end, and presses whenever the button's label begins in one of these ways.
 pub fn play_out(tab: BrowserTab, labels: [Str]) {
   while not tab.is_visible(css("dialog")) {
-    label = tab.texts(css("#press"))[0]
+    label = big_button(tab)
     if labels.any(start => label.starts_with(start)) { tab.press("space") }
     wait(400ms)
   }

@@ -1,6 +1,6 @@
 import test_tabs { BrowserTab, css, wait }
 import ./rules/firings { Firing }
-import ./driving { open_game, tally }
+import ./driving { clock, is_on, open_game, start_game, tally }
 import ./seeds { Seeds }
 import ./twin { KnownSeed, Twin }
 
@@ -8,21 +8,10 @@ with test_tabs
 
 const hurry = "[aria-label=Hurry]"
 
-fn is_hurrying(tab: BrowserTab) -> Bool { tab.attribute(css(hurry), "aria-pressed") == "true" }
-
-fn clock(tab: BrowserTab) -> List<Text> { tab.texts(css(".clock strong, .clock .speed")) }
-
 fn degrees(tab: BrowserTab) -> List<Text> { tab.texts(css(".wares .degrees")) }
 
-fn start(firing: Firing) -> BrowserTab {
-  tab = open_game()
-  tab.click(firing.title)
-  tab.press("space")
-  tab
-}
-
 fn start_hurried(firing: Firing) -> BrowserTab {
-  tab = start(firing)
+  tab = start_game(firing)
   tab.press("h")
   tab
 }
@@ -30,20 +19,21 @@ fn start_hurried(firing: Firing) -> BrowserTab {
 test "ten hurried seconds cool the pots just as forty unhurried ones do" {
   set_time_limit(120s)
   (is_hurried, time) = each((true, 10s), (false, 40s))
-  tab = if is_hurried { start_hurried(:first_light) } else { start(:first_light) }
-  expect is_hurrying(tab) == is_hurried and tab.is_visible("×4") == is_hurried
+  tab = if is_hurried { start_hurried(:first_light) } else { start_game(:first_light) }
+  expect is_on(tab, "Hurry") == is_hurried and tab.is_visible("×4") == is_hurried
   wait(time)
-  expect clock(tab)[0] == "6:40" and tab.is_visible("80 min to market")
+  expect clock(tab) == if is_hurried { "6:40 ×4" } else { "6:40" }
+  expect tab.is_visible("80 min to market")
   expect degrees(tab) == ["556°", "571°", "583°"]
 }
 
 test "a second H brings the clock back to its usual pace" {
   tab = start_hurried(:first_light)
   wait(5s)
-  expect clock(tab) == ["6:20", "×4"]
+  expect clock(tab) == "6:20 ×4"
   tab.press("h")
   wait(5s)
-  expect clock(tab) == ["6:25"] and not is_hurrying(tab)
+  expect clock(tab) == "6:25" and not is_on(tab, "Hurry")
   expect degrees(tab) == ["606°", "616°", "625°"]
 }
 
@@ -52,23 +42,23 @@ test "a press pulls the brick beneath the hand while hurrying" {
   tab.press("space")
   expect tally(tab) == ["66", "1", "0 of 10"]
   wait(5s)
-  expect clock(tab) == ["5:35", "×4"] and degrees(tab)[3] == "895°"
+  expect clock(tab) == "5:35 ×4" and degrees(tab)[3] == "895°"
 }
 
 test "H works during a pause, which stays stopped, but not while the question is up" {
   tab = start_hurried(:first_light)
   wait(2s)
   tab.press("p")
-  for is_on in [false, true] {
+  for is_hurried in [false, true] {
     tab.press("h")
     wait(1s)
-    expect is_hurrying(tab) == is_on and tab.is_visible("Paused") and clock(tab) == ["6:08"]
+    expect is_on(tab, "Hurry") == is_hurried and tab.is_visible("Paused") and clock(tab) == "6:08"
   }
 
   tab.hover("Start over")
   tab.click("Start over")
   tab.press("h")
-  expect is_hurrying(tab)
+  expect is_on(tab, "Hurry")
 
   // After a stray click outside the question, keys go to the page.
   wait(700ms)
@@ -77,60 +67,60 @@ test "H works during a pause, which stays stopped, but not while the question is
   expect not tab.is_focused("Keep going")
   tab.press("h")
   tab.click("Keep going")
-  expect is_hurrying(tab)
+  expect is_on(tab, "Hurry")
   tab.click("Carry on")
   wait(2s)
-  expect clock(tab) == ["6:16", "×4"]
+  expect clock(tab) == "6:16 ×4"
 }
 
 test "a hurried game ends on the stroke of eight, and the next begins unhurried" {
   set_time_limit(120s)
   tab = start_hurried(:overslept)
   wait(24900ms)
-  expect clock(tab) == ["7:59", "×4"]
+  expect clock(tab) == "7:59 ×4"
   wait(100ms)
-  expect clock(tab) == ["8:00"] and not tab.is_visible(css(hurry))
+  expect clock(tab) == "8:00" and not tab.is_visible(css(hurry))
   tab.press("h")
   wait(3s)
-  expect clock(tab) == ["8:00"] and tab.texts(css(".total dd")) == ["0 coins"]
+  expect clock(tab) == "8:00" and tab.texts(css(".total dd")) == ["0 coins"]
   tab.click("Try again")
   tab.press("h")
   expect tab.is_visible("Start unbricking") and not tab.is_visible(css(hurry))
   tab.press("space")
   wait(2s)
-  expect clock(tab) == ["6:22"] and not is_hurrying(tab)
+  expect clock(tab) == "6:22" and not is_on(tab, "Hurry")
 }
 
 test "a game that follows giving up begins unhurried" {
   tab = start_hurried(:first_light)
   for button in ["Pause", "Start over", "Give up", "Start unbricking"] { tab.click(button) }
   wait(2s)
-  expect clock(tab) == ["6:02"] and not is_hurrying(tab)
+  expect clock(tab) == "6:02" and not is_on(tab, "Hurry")
 }
 
 test "a click or a tap on Hurry pulls nothing, and leaves Space to the game" {
-  tab = start(:first_light)
+  tab = start_game(:first_light)
   if each(true, false) { tab.click("Hurry") } else { tab.tap("Hurry") }
-  expect is_hurrying(tab) and tally(tab) == ["67", "0", "0 of 10"]
+  expect is_on(tab, "Hurry") and tally(tab) == ["67", "0", "0 of 10"]
   tab.press("space")
-  expect is_hurrying(tab) and tally(tab) == ["66", "1", "0 of 10"]
+  expect is_on(tab, "Hurry") and tally(tab) == ["66", "1", "0 of 10"]
 }
 
 test "Space works Hurry once it's been tabbed to, and pulls nothing" {
   tab = open_game()
   for key in ["space", "h", "tab"] { tab.press(key) }
-  expect tab.is_focused("Hurry") and is_hurrying(tab)
+  expect tab.is_focused("Hurry") and is_on(tab, "Hurry")
   tab.press("space")
-  expect not is_hurrying(tab) and tally(tab) == ["67", "0", "0 of 10"]
+  expect not is_on(tab, "Hurry") and tally(tab) == ["67", "0", "0 of 10"]
 }
 
 test "a held H works Hurry only once" {
-  tab = start(:first_light)
+  tab = start_game(:first_light)
   tab.key_down("h")
   for _ in 0..3 {
     wait(300ms)
     tab.key_repeat("h")
-    expect is_hurrying(tab)
+    expect is_on(tab, "Hurry")
   }
 }
 
@@ -146,7 +136,7 @@ test "while hurrying, a pot warns for three real seconds, and ×4 goes meanwhile
   for _ in 0..30 {
     wait(100ms)
     expect tab.texts(css("{urn}.strained .condition")) == ["whole"]
-    expect is_hurrying(tab) and not tab.is_visible("×4")
+    expect is_on(tab, "Hurry") and not tab.is_visible("×4")
   }
 
   wait(100ms)

@@ -1,5 +1,6 @@
-import test_tabs { BrowserTab, css, open_blank_tab, wait }
-import ./driving { course_pixels, open_game }
+import test_tabs { BrowserTab, css, wait }
+import ./driving { Pointer, open_game, start_game }
+import ./pixels { course_pixels }
 
 with test_tabs
 
@@ -63,12 +64,8 @@ test "in a window of any shape, a pause moves no button, and Start over has a pl
 
 test "in a small window, neither hurrying nor pausing moves a button or takes it out of the panel" {
   set_time_limit(120s)
-  tab = open_blank_tab()
-  if each(false, true) { tab.add_touch_screen() }
-  tab.visit("/")
+  tab = start_game(:great_fair, pointer: each(Pointer.all))
   tab.set_frame_rate(1)
-  tab.click("The great fair")
-  tab.press("space")
   fixed = css("header button:not([aria-label='Start over']), .clock, .details, #press, #kiln")
   for (width, height) in [(320, 256), (320, 481), (390, 380), (360, 640), (640, 360)] {
     tab.resize(width, height)

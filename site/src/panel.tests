@@ -1,7 +1,8 @@
 // What the panel has to show without scrolling, in any window from 360 by 640 or 640 by 360 up.
-import test_tabs { BoundingBox, BrowserTab, css, open_blank_tab }
+import test_tabs { BoundingBox, BrowserTab, css }
 import ./rules/firings { Firing }
-import ./driving { course_pixels, is_within, not_within, window_of }
+import ./driving { Pointer, is_within, not_within, open_game, window_of }
+import ./pixels { course_pixels }
 import ./seeds { Seeds }
 import ./twin { KnownSeed, Twin }
 
@@ -11,13 +12,9 @@ const ticket_sizes: List<(Int, Int)> = [
   (640, 360), (800, 380), (360, 640), (768, 1024), (1366, 650),
 ]
 
-// A touch screen has larger text and buttons, and so less room.
-fn open_with_records(has_touch_screen: Bool) -> BrowserTab {
-  tab = open_blank_tab()
-  if has_touch_screen { tab.add_touch_screen() }
+fn open_with_records(pointer: Pointer) -> BrowserTab {
   bests = Firing.all.map(firing => "\"{firing.name}\":\{\"coins\":188,\"stars\":2}")
-  tab.store(:local, "records", "\{\"bests\":\{{bests.join(",")}}}")
-  tab.visit("/")
+  tab = open_game(pointer: pointer, records: "\{\"bests\":\{{bests.join(",")}}}")
   tab.set_frame_rate(1)
   tab
 }
@@ -39,7 +36,7 @@ fn hidden_before_game(tab: BrowserTab, window: BoundingBox) -> List<Text> {
 
 test "all of The great fair's gauges are in view, in play, hurried and paused, beside as large a kiln" {
   set_time_limit(120s)
-  tab = open_with_records(each(false, true))
+  tab = open_with_records(each(Pointer.all))
   tab.click("The great fair")
   tab.press("space")
 
@@ -60,7 +57,7 @@ test "all of The great fair's gauges are in view, in play, hurried and paused, b
 
 test "the five firings, their stars, how to play and the start button are in view" {
   set_time_limit(120s)
-  tab = open_with_records(each(false, true))
+  tab = open_with_records(each(Pointer.all))
   for (width, height) in ticket_sizes + [(390, 760)] {
     tab.resize(width, height)
     expect (width, height, hidden_before_game(tab, window_of(width, height))) == (width, height, [])
@@ -89,7 +86,7 @@ fn height_of_full_gauges(pots: Int) -> F64 { F64(pots) * 68.0 - 5.6 }
 
 test "in a window of any shape, every gauge is in view, and in full if there's room" {
   set_time_limit(300s)
-  tab = open_with_records(each(false, true))
+  tab = open_with_records(each(Pointer.all))
   for firing in Firing.all {
     tab.reload()
     tab.click(firing.title)
@@ -110,7 +107,7 @@ test "in a window of any shape, every gauge is in view, and in full if there's r
 
 test "in a window of any shape, the first screen shows the choice, and that there are rules" {
   set_time_limit(120s)
-  tab = open_with_records(each(false, true))
+  tab = open_with_records(each(Pointer.all))
   for (width, height) in shapes {
     tab.resize(width, height)
     expect (width, height, hidden_before_game(tab, window_of(width, height))) == (width, height, [])

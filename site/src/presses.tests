@@ -2,7 +2,7 @@
 import random
 import test_tabs { BrowserTab, css, wait }
 import ./rules/game { Game }
-import ./driving { open_game, tally }
+import ./driving { clock, is_on, open_game, tally }
 import ./seeds { Seeds }
 import ./twin { KnownSeed }
 import ./words { clock_time }
@@ -10,12 +10,12 @@ import ./words { clock_time }
 with test_tabs, Seeds = KnownSeed {}
 
 // These are in the order of the Tab key.
-table Button | selector: Str {
-  start_over | "[aria-label='Start over']"
-  hurry      | "[aria-label=Hurry]"
-  pause      | "[aria-label=Pause]"
-  mute       | "[aria-label=Mute]"
-  pull       | "#press"
+table Control | selector: Str {
+  start_over  | "[aria-label='Start over']"
+  hurry       | "[aria-label=Hurry]"
+  pause       | "[aria-label=Pause]"
+  mute        | "[aria-label=Mute]"
+  pull        | "#press"
 }
 
 table Answer | label: Str {
@@ -25,9 +25,9 @@ table Answer | label: Str {
 
 type Step =
   | key(Str)
-  | tab_to(Button)
-  | click(Button)
-  | tap(Button)
+  | tab_to(Control)
+  | click(Control)
+  | tap(Control)
   | click_kiln
   | click_answer(Answer)
   | tap_answer(Answer)
@@ -38,11 +38,11 @@ data Model {
   game: Game,
   screen: Screen = :first,
   is_muted: Bool = false,
-  focus: Button? = none,
+  focus: Control? = none,
   was_tabbed_to: Bool = false,
 }
 
-fn Model.offers(self, button: Button) -> Bool {
+fn Model.offers(self, button: Control) -> Bool {
   match button {
     :start_over => @screen == :paused
     :hurry | :pause => @screen is :playing | :paused
@@ -50,7 +50,7 @@ fn Model.offers(self, button: Button) -> Bool {
   }
 }
 
-fn Model.work(edit self, button: Button) {
+fn Model.work(edit self, button: Control) {
   if not @offers(button) { return }
   match button {
     :start_over => @screen = :question
@@ -75,7 +75,7 @@ fn Model.press_key(edit self, key: Str) {
   }
 }
 
-fn Model.reach(edit self, button: Button?, was_tabbed_to: Bool) {
+fn Model.reach(edit self, button: Control?, was_tabbed_to: Bool) {
   @focus = button
   @was_tabbed_to = was_tabbed_to
 }
@@ -92,7 +92,7 @@ fn Model.possible_steps(self) -> List<Step> {
     steps.push(:click_kiln)
   }
 
-  for button in Button.all.filter(button => @offers(button)) {
+  for button in Control.all.filter(button => @offers(button)) {
     steps.extend([Step.click(button), :tap(button)])
     if @focus != button { steps.push(:tab_to(button)) }
   }
@@ -158,13 +158,12 @@ fn screen_of(tab: BrowserTab) -> Screen {
 }
 
 fn expect_to_match(tab: BrowserTab, model: Model, step: Step) {
-  is_muted = tab.attribute(css(Button.mute.selector), "aria-pressed") == "true"
-  expect (step, screen_of(tab), is_muted) == (step, model.screen, model.is_muted)
+  expect (step, screen_of(tab), is_on(tab, "Mute")) == (step, model.screen, model.is_muted)
   if model.screen == :first { return }
   expect (step, tally(tab)[1]) == (step, "{model.game.kiln.wall.tally().removed}")
-  is_hurrying = tab.attribute(css(Button.hurry.selector), "aria-pressed") == "true"
-  expect (step, is_hurrying) == (step, model.game.is_hurrying)
-  expect tab.texts(css(".clock strong")) == [clock_time(model.game.kiln.minutes_left())]
+  expect (step, is_on(tab, "Hurry")) == (step, model.game.is_hurrying)
+  speed = if model.screen == :playing and model.game.is_running_fast() { " ×4" } else { "" }
+  expect clock(tab) == "{clock_time(model.game.kiln.minutes_left())}{speed}"
 }
 
 test "each press of a key or a pointer does its one thing, whatever came before" {

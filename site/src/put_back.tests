@@ -2,13 +2,12 @@
 import test_tabs { TestColor, css }
 import ./rules/geometry { Area, Point, area_of }
 import ./rules/helpers { is_resting }
-import ./driving { color_at, put_backs, tally }
+import ./driving { big_button, put_backs, tally }
+import ./pixels { color_at, is_brick, is_color }
 import ./seeds { Seeds }
-import ./twin { KnownSeed, Twin, is_color, is_on_a_rash_brick }
+import ./twin { KnownSeed, Twin, is_on_a_rash_brick }
 
 with test_tabs, Seeds = KnownSeed {}
-
-fn label(twin: Twin) -> Text { twin.tab.texts(css("#press"))[0] }
 
 fn news(twin: Twin) -> Text { twin.tab.texts(css("#news"))[0] }
 
@@ -28,8 +27,6 @@ fn is_tinted(twin: Twin, place: Area) -> Bool {
 fn is_outlined_in_yellow(twin: Twin, place: Area) -> Bool {
   top_colors(twin, place, 0.0).any(color => is_color(color, 0xffd23f))
 }
-
-fn is_brick(color: TestColor) -> Bool { color.a == 255 and color.r > color.g > color.b > 60 }
 
 fn is_bricked_up(twin: Twin, place: Area) -> Bool { top_colors(twin, place, 0.1).all(is_brick) }
 
@@ -55,7 +52,7 @@ test "a double tap pulls a brick, the hand comes back to its gap, and a double t
   expect is_outlined_in_yellow(twin, place) and not is_dashed(twin, place)
 
   double_tap(edit twin)
-  expect tally(twin.tab) == ["65", "2", "0 of 10"] and label(twin) == "Wait for the hand"
+  expect tally(twin.tab) == ["65", "2", "0 of 10"] and big_button(twin.tab) == "Wait for the hand"
   expect is_dashed(twin, place) and not is_tinted(twin, place) and put_backs(twin.tab) == ["3 left"]
   expect news(twin) == "Tenmoku crock is cooling too fast. A brick can be put back."
   for stop in dots {
@@ -64,17 +61,19 @@ test "a double tap pulls a brick, the hand comes back to its gap, and a double t
         and game.hand.position() != place.middle()
         and game.hand.route[0] == stop
     )
-    expect label(twin) != "Put the brick back" and not is_tinted(twin, place)
+    expect big_button(twin.tab) != "Put the brick back" and not is_tinted(twin, place)
   }
 
   expect twin.game.hand.route[1] == place.middle() and is_dashed(twin, place)
   twin.pass_until_offered()
-  expect label(twin) == "Put the brick back" and is_dashed(twin, place) and is_tinted(twin, place)
+  expect big_button(twin.tab) == "Put the brick back"
+    and is_dashed(twin, place)
+    and is_tinted(twin, place)
   expect stack(twin) == [true, true, false]
 
   // It counts at once, though it's still in the air.
   double_tap(edit twin)
-  expect tally(twin.tab) == ["66", "1", "0 of 10"] and label(twin) == "Wait for the hand"
+  expect tally(twin.tab) == ["66", "1", "0 of 10"] and big_button(twin.tab) == "Wait for the hand"
   expect not is_outlined_in_yellow(twin, place) and not is_dashed(twin, place)
   expect not is_bricked_up(twin, place)
   expect news(twin) == "The brick is back in the wall. 2 put-backs left."

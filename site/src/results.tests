@@ -1,5 +1,7 @@
-import test_tabs { BoundingBox, css, open_blank_tab, wait }
-import ./driving { is_within, not_within, open_game, play_carefully, play_out, tally, window_of }
+import test_tabs { BoundingBox, css, wait }
+import ./driving {
+  Pointer, is_within, not_within, open_game, play_carefully, play_out, start_game, tally, window_of,
+}
 import ./seeds { Seeds }
 import ./twin { KnownSeed, Twin }
 
@@ -75,13 +77,9 @@ test "the bell ends an idle morning, and a late press doesn't dismiss the result
 
 test "on a small phone, The great fair's results show the takings and the way on" {
   set_time_limit(240s)
-  tab = open_blank_tab()
-  if each(false, true) { tab.add_touch_screen() }
+  tab = start_game(:great_fair, pointer: each(Pointer.all))
   tab.resize(320, 256)
-  tab.visit("/")
-  tab.set_frame_rate(10)
-  tab.click("The great fair")
-  for key in ["space", "h"] { tab.press(key) }
+  tab.press("h")
   wait(45s)
   expect tab.texts(css("#headline, .total dd, footer button"))
     == ["The market bell has rung", "0 coins", "Try again"]

@@ -1,6 +1,6 @@
 import sim { Sim }
 import test_tabs { BrowserTab, css, wait }
-import ./driving { open_game, tally }
+import ./driving { clock, open_game, tally }
 
 with test_tabs
 
@@ -66,7 +66,7 @@ test "while it's suspended, each tap, click or key anywhere asks again, and the 
   }
 
   expect tab.is_visible("Paused") and tally(tab) == ["66", "1", "0 of 10"]
-  expect tab.texts(css(".clock strong")) == ["6:02"] and tab.count(css("[role=alert] *")) == 0
+  expect clock(tab) == "6:02" and tab.count(css("[role=alert] *")) == 0
   for target in ["Hurry", "Start over", "Give up"] { expect_to_ask(tab, way, target) }
   expect tab.is_visible("Start unbricking")
 }

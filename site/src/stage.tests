@@ -2,11 +2,10 @@
 import test_tabs { BrowserTab, TestColor, css, wait }
 import ./rules/geometry { area_of }
 import ./rules/wall { Wall }
-import ./driving { color_at, open_game, play_carefully, tally }
+import ./driving { big_button, open_game, play_carefully, tally }
+import ./pixels { color_at, is_brick }
 
 with test_tabs
-
-fn is_brick(color: TestColor) -> Bool { color.a == 255 and color.r > color.g > color.b > 60 }
 
 fn is_warning_red(color: TestColor) -> Bool { color.r > 220 and color.g < 115 and color.b > 75 }
 
@@ -36,9 +35,7 @@ test "the urn is outlined in red, on the wall and in the list, for three seconds
   urn = ".wares li:nth-child(4)"
   while tab.count(css("{urn}.strained")) == 0 {
     expect not is_warning_red(color_at(tab, 5.5, 6.65))
-    if tab.texts(css("#press"))[0].starts_with("Pull, and risk") or tally(tab)[1] == "0" {
-      tab.press("space")
-    }
+    if big_button(tab).starts_with("Pull, and risk") or tally(tab)[1] == "0" { tab.press("space") }
 
     wait(100ms)
   }
@@ -48,7 +45,7 @@ test "the urn is outlined in red, on the wall and in the list, for three seconds
   while tab.texts(css("{urn} .condition")) == ["whole"] {
     wait(100ms)
     expect tab.count(css("{urn}.strained")) == 1 and is_warning_red(color_at(tab, 5.5, 6.65))
-    if tab.texts(css("#press"))[0].starts_with("Pull, and risk") { tab.press("space") }
+    if big_button(tab).starts_with("Pull, and risk") { tab.press("space") }
     tenths += 1
   }
 
@@ -80,8 +77,8 @@ fn courses_where(tab: BrowserTab, matches: fn(TestColor) -> Bool) -> List<Int> {
 
 fn is_cold_air(color: TestColor) -> Bool { color.b > color.g > 60 and color.r < 150 }
 
-fn press_at(tab: BrowserTab, label: Str) {
-  while not tab.texts(css("#press"))[0].starts_with(label) { wait(100ms) }
+fn press_once_it_says(tab: BrowserTab, label: Str) {
+  while not big_button(tab).starts_with(label) { wait(100ms) }
   tab.press("space")
 }
 
@@ -92,7 +89,7 @@ test "cold air shows only once there's a gap lower than another, and not at the 
   tab.press("space")
   wait(1s)
   expect courses_where(tab, is_cold_air).is_empty()
-  press_at(tab, "Pull, and risk")
+  press_once_it_says(tab, "Pull, and risk")
   wait(2s)
   courses = courses_where(tab, is_cold_air)
   expect not courses.is_empty() and not courses.has(10)
@@ -108,8 +105,8 @@ test "the bricks that the button says will fall are counted as fallen, and lie o
   tab.press("space")
   wait(100ms)
   expect not has_rubble(tab)
-  while tab.texts(css("#press")) != ["Pull, and 1 will fall"] {
-    if not tab.texts(css("#press"))[0].ends_with("will fall") { tab.press("space") }
+  while big_button(tab) != "Pull, and 1 will fall" {
+    if not big_button(tab).ends_with("will fall") { tab.press("space") }
     wait(300ms)
   }
 

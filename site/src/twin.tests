@@ -5,7 +5,8 @@ import ./rules/firings { Firing }
 import ./rules/game { Game }
 import ./rules/geometry { Point }
 import ./rules/helpers { is_resting }
-import ./driving { color_at, open_game }
+import ./driving { open_game }
+import ./pixels { color_at }
 import ./seeds { Seeds }
 
 const seed = 7
@@ -52,11 +53,6 @@ pub fn Twin.press(edit self) {
 
 pub fn Twin.color_near(self, place: Point, dx: F64 = 0.0, dy: F64 = 0.0) -> TestColor {
   color_at(@tab, place.x + dx, place.y + dy)
-}
-
-pub fn is_color(color: TestColor, hex: Int) -> Bool {
-  wanted = [hex >> 16, (hex >> 8) & 255, hex & 255]
-  (color.r - wanted[0]).abs() + (color.g - wanted[1]).abs() + (color.b - wanted[2]).abs() <= 12
 }
 
 // A hasty player looks on for a minute. Then they lift what they can, and pull any brick that won't

@@ -1,8 +1,9 @@
 import test_tabs { TestColor }
 import ../rules/game { Game }
 import ../rules/helpers { is_resting }
+import ../pixels { is_color }
 import ../seeds { Seeds }
-import ../twin { KnownSeed, Twin, is_color }
+import ../twin { KnownSeed, Twin }
 import ./wares { foot_of }
 
 with test_tabs, Seeds = KnownSeed {}

@@ -1,7 +1,8 @@
 import test_tabs
 import ../rules/pot { Condition }
+import ../pixels { is_color }
 import ../seeds { Seeds }
-import ../twin { KnownSeed, Twin, is_color }
+import ../twin { KnownSeed, Twin }
 
 with test_tabs, Seeds = KnownSeed {}
 
