@@ -14,7 +14,8 @@ pub fn ware_status(kiln: Kiln, index: Int) -> Text {
   ware = kiln.wares[index]
   if ware.is_out { return "On the bench" }
   if ware.pot.is_warning() {
-    return if kiln.pace(index) > 100 { "Cooling too fast!" } else { "Strained, but easing" }
+    if kiln.is_cooling_too_fast(index) { return "Cooling too fast!" }
+    return "Strained, but easing"
   }
 
   if kiln.can_lift(index) { return "Ready to lift out" }

@@ -21,6 +21,12 @@ pub fn Ware.is_behind(self, slot: Slot) -> Bool {
 
 fn Ware.can_be_harmed(self) -> Bool { not @is_out and @pot.condition != :cracked }
 
+// Whether a change of air would take this pot over its limit, or further over it. Paces are
+// rounded, so it's the exposures that tell whether things have got worse.
+fn Ware.is_shocked(self, from: Exposure, to: Exposure) -> Bool {
+  @can_be_harmed() and to > from and @pot.is_over_limit_in(to)
+}
+
 pub type Kiln {
   pub readonly firing: Firing,
   pub readonly wall: Wall,
@@ -103,6 +109,10 @@ pub fn Kiln.pace(self, index: Int) -> Int {
   pace(@wares[index].pot.thickness, @loss(index))
 }
 
+pub fn Kiln.is_cooling_too_fast(self, index: Int) -> Bool {
+  @wares[index].pot.is_over_limit_in(@exposures[index])
+}
+
 // A pot that's lifted out keeps its strain, but has nothing left to be warned of.
 pub fn Kiln.has_new_warning(self) -> Bool {
   @wares.any(ware => not ware.is_out and ware.pot.is_newly_warning())
@@ -176,10 +186,11 @@ fn Kiln.would_help(self, gap: Int) -> Bool {
     invariant eases_a_pot == any j in 0..i { is_eased(@wares[j], @wall, @wall.with_back(gap)) }
     invariant every j in 0..i { not is_worsened(@wares[j], @wall, @wall.with_back(gap)) }
 
-    if not @wares[i].can_be_harmed() { continue }
-    pot = @wares[i].pot
-    if then > @exposures[i] and pace(pot.thickness, pot.loss(then)) > 100 { return false }
-    if then < @exposures[i] and @pace(i) > 100 { eases_a_pot = true }
+    now = @exposures[i]
+    if @wares[i].is_shocked(from: now, to: then) { return false }
+
+    // Closing the gap eases just the pots that opening it again would shock.
+    if @wares[i].is_shocked(from: then, to: now) { eases_a_pot = true }
   }
 
   eases_a_pot
@@ -203,7 +214,9 @@ pub fn Kiln.marked_gap(self) -> Int? {
 
   // Trying a gap means working out a whole draft, and most of the time no pot needs it.
   for i, ware in @wares {
-    if ware.can_be_harmed() and @pace(i) > 100 { return @pulls.last_where(gap => @would_help(gap)) }
+    if ware.can_be_harmed() and @is_cooling_too_fast(i) {
+      return @pulls.last_where(gap => @would_help(gap))
+    }
   }
 
   none
@@ -311,21 +324,16 @@ pub fn Kiln.forecast(self, brick: Int) -> Forecast {
         and exposure > @draft.exposure(ware.piece.area()))
   }
 
-  var after = copy self
-  after.pull(brick)
+  wall = @wall.without(brick)
+  exposures = exposures_in(draft_through(wall), @wares)
   var shocked = List<Int>()
-  for i in 0..@wares.size {
-    invariant every j in 0..@wares.size { shocked.has(j) == (j < i and is_shocked(j, self, after)) }
+  for i, ware in @wares {
+    invariant every j in 0..@wares.size {
+      shocked.has(j) == (j < i and @wares[j].is_shocked(from: @exposures[j], to: exposures[j]))
+    }
 
-    if is_shocked(i, self, after) { shocked.push(i) }
+    if ware.is_shocked(from: @exposures[i], to: exposures[i]) { shocked.push(i) }
   }
 
-  Forecast { falling: after.wall.fallen_since(@wall), shocked }
-}
-
-// Paces are rounded, so it's the exposures that tell whether a pull has made things worse.
-fn is_shocked(index: Int, before: Kiln, after: Kiln) -> Bool {
-  before.wares[index].can_be_harmed()
-    and after.pace(index) > 100
-    and after.exposures[index] > before.exposures[index]
+  Forecast { falling: wall.fallen_since(@wall), shocked }
 }

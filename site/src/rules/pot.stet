@@ -99,11 +99,20 @@ pub proof fn thick_pots_suffer_first(thin: Pot, thick: Pot, exposure: Exposure) 
   }
 }
 
+// A pot is at its limit when it loses all the heat that it can bear to.
+const pace_at_limit = 100
+
 // The pace of cooling, as a percentage of what a pot of this thickness can bear.
 pub fn pace(thickness: Millimeters, loss: Int) -> Int {
   claim (result > 100) == is_too_fast(thickness, loss)
 
-  (loss * thickness * 100).ceil_div(safe_loss_at_one_mm)
+  (loss * thickness * pace_at_limit).ceil_div(safe_loss_at_one_mm)
+}
+
+pub fn Pot.is_over_limit_in(self, air: Exposure) -> Bool {
+  claim result == is_too_fast(@thickness, @loss(air))
+
+  pace(@thickness, @loss(air)) > pace_at_limit
 }
 
 pub fn safe_degrees_per_minute(thickness: Millimeters) -> Int {
@@ -114,7 +123,8 @@ pub fn safe_degrees_per_minute(thickness: Millimeters) -> Int {
 
 // However violent the draft, strain builds at a limited rate, so that the warning has time to show.
 fn strain_change(percent: Int) -> Int {
-  if percent <= 100 { -relief_per_tick } else { min(2 + (percent - 100) / 4, most_strain_per_tick) }
+  excess = percent - pace_at_limit
+  if excess <= 0 { -relief_per_tick } else { min(2 + excess / 4, most_strain_per_tick) }
 }
 
 // Cools the pot for one tick.
