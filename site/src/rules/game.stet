@@ -165,17 +165,8 @@ pub fn Game.forecast(self) -> Forecast {
 }
 
 pub fn Game.press(edit self) -> List<Event> {
-  // A press removes the brick beneath the hand or puts it back, and no other.
-  claim every i in 0..@kiln.wall.bricks.size {
-    is_pulled = old @kiln.ending() is none and old @target() == :brick(i)
-    is_put_back = old @target() == :gap(i)
-    (@kiln.wall.bricks[i].fate == :removed)
-      == (is_pulled or ((old @kiln).wall.bricks[i].fate == :removed and not is_put_back))
-  }
-
-  claim @kiln.wall.bricks.size == old @kiln.wall.bricks.size
-
-  // It does nothing else to the wall, and nothing at all once the game has ended.
+  // A press removes the brick beneath the hand or puts it back. It does nothing else to the wall,
+  // and nothing at all once the game has ended.
   spec was = old self
   claim @kiln.wall
     == if was.kiln.ending() is none and was.target() is :brick(i) {
@@ -186,6 +177,7 @@ pub fn Game.press(edit self) -> List<Event> {
       was.kiln.wall
     }
 
+  claim @kiln.wall.bricks.size == was.kiln.wall.bricks.size
   claim @kiln.bricks_put_back
     == was.kiln.bricks_put_back + if was.target() is :gap(_) { 1 } else { 0 }
 

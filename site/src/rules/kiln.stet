@@ -305,24 +305,9 @@ pub fn Kiln.forecast(self, brick: Int) -> Forecast {
     result.falling.has(i) == (@wall.bricks[i].fate == :standing and then.bricks[i].fate == :fallen)
   }
 
-  // A pot that's now within its limit is named just if the pull takes it over.
-  claim every i, ware in @wares {
-    loss = ware.pot.loss(draft_through(then).exposure(ware.piece.area()))
-    if not ware.is_out and ware.pot.condition != :cracked and @pace(i) <= 100 {
-      result.shocked.has(i) == is_too_fast(ware.piece.thickness, loss)
-    }
-  }
-
   // No pull is called safe if it leaves a pot over its limit, with any more air on it than before.
   // No other pull raises an alarm, and nor does a pot that's out or cracked.
-  claim every i, ware in @wares {
-    exposure = draft_through(then).exposure(ware.piece.area())
-    result.shocked.has(i)
-      == (not ware.is_out
-        and ware.pot.condition != :cracked
-        and is_too_fast(ware.piece.thickness, ware.pot.loss(exposure))
-        and exposure > @draft.exposure(ware.piece.area()))
-  }
+  claim every i, ware in @wares { result.shocked.has(i) == is_worsened(ware, @wall, then) }
 
   wall = @wall.without(brick)
   exposures = exposures_in(draft_through(wall), @wares)
