@@ -2,8 +2,8 @@
 import ./firings { Firing, Piece }
 import ./geometry { Point, area_of }
 import ./hand { Hand, Lure }
-import ./kiln { Forecast, Kiln, Ware, has_only_aged }
-import ./pot { Condition, cooled_for, ticks_add_up, ticks_per_minute }
+import ./kiln { Forecast, Kiln, Ware, has_only_waited, waits_add_up }
+import ./pot { Condition, ticks_per_minute }
 import ./wall { Slot }
 
 const tick_ms = 1000.0 / F64(ticks_per_minute)
@@ -264,44 +264,40 @@ pub fn Game.is_running_fast(self) -> Bool {
   @is_hurrying and @kiln.ending() is none and not @kiln.has_new_warning()
 }
 
+// Unlike `ms <= limit`, this is true of NaN, which the prover can't rule out in a time that comes
+// from the browser. NaN buys no tick, so the claims about brief frames hold for it too.
+spec fn is_at_most(ms: F64, limit: F64) -> Bool { not (ms > limit) }
+
 // Whether a frame took no more than a tenth of a second.
-pub spec fn is_brief(ms: F64) -> Bool { not (ms > 100.0) }
+pub spec fn is_brief(ms: F64) -> Bool { is_at_most(ms, 100.0) }
 
 pub fn Game.advance(edit self, ms: F64) -> List<Event> {
-  claim @kiln.wall == old @kiln.wall and @kiln.bricks_put_back == old @kiln.bricks_put_back
-  claim if old @kiln.ending() is not none { identical(@kiln, old @kiln) }
-  claim if old @kiln.ending() is none {
-    @just_worked == still_beneath(old @just_worked, @hand.position())
+  // Hurried or not, the kiln is only left to cool, and not even that once the game has ended.
+  spec was = old self
+  claim has_only_waited(was.kiln, @kiln) and @is_hurrying == was.is_hurrying
+  claim if was.kiln.ending() is none {
+    @just_worked == still_beneath(was.just_worked, @hand.position())
+  } else {
+    identical(@kiln, was.kiln)
   }
 
-  // A frame of up to a tenth of a second is at most two ticks, or eight while the clock runs fast.
-  // Either way, any pot that it harms had been warning for all but the last tick of its three
-  // seconds when the frame before was drawn.
-  claim @kiln.wares.size == old @kiln.wares.size
+  // A brief frame is at most two ticks, or eight while the clock runs fast.
   claim if is_brief(ms) {
-    0 <= old @kiln.ticks_left - @kiln.ticks_left <= if old @is_running_fast() { 8 } else { 2 }
+    was.kiln.ticks_left - @kiln.ticks_left <= if was.is_running_fast() { 8 } else { 2 }
   }
 
-  claim every i, was in old @kiln.wares {
-    if is_brief(ms) and @kiln.wares[i].pot.condition != was.pot.condition {
-      was.pot.is_warning() and was.pot.warned_ticks >= 29
+  // Either way, any pot that it harms had been warning for all but the last of its 30 ticks when
+  // the frame before was drawn.
+  claim every i, ware in was.kiln.wares {
+    if is_brief(ms) and @kiln.wares[i].pot.condition != ware.pot.condition {
+      ware.pot.is_warning() and ware.pot.warned_ticks >= 29
     }
   }
 
-  claim @kiln.firing == old @kiln.firing and @is_hurrying == old @is_hurrying
-  claim every i, was in old @kiln.wares { has_only_aged(was, @kiln.wares[i]) }
-
-  // Hurrying changes no pot's fate, which follows from the wall and the clock alone.
-  claim every i, was in old @kiln.wares {
-    air = (old @kiln).draft.exposure(was.piece.area())
-    was.is_out
-      or @kiln.wares[i].pot == cooled_for(was.pot, air, old @kiln.ticks_left - @kiln.ticks_left)
-  }
-
-  // Nor does it use up a warning, even in the frame where that begins.
-  claim every i, was in old @kiln.wares {
-    if is_brief(ms) and was.pot.warned_ticks < 29 and @kiln.wares[i].pot.is_warning() {
-      @kiln.wares[i].pot.warned_ticks <= was.pot.warned_ticks + 2
+  // Nor does hurrying use up a warning, even in the frame where that begins.
+  claim every i, ware in was.kiln.wares {
+    if is_brief(ms) and ware.pot.warned_ticks < 29 and @kiln.wares[i].pot.is_warning() {
+      @kiln.wares[i].pot.warned_ticks <= ware.pot.warned_ticks + 2
     }
   }
 
@@ -313,28 +309,15 @@ pub fn Game.advance(edit self, ms: F64) -> List<Event> {
 
   // To hurry, the clock is given the same time several times over, until a warning begins.
   for round in 0..rounds {
-    spec start = old @kiln
-    spec ticks = start.ticks_left - @kiln.ticks_left
+    spec ticks = was.kiln.ticks_left - @kiln.ticks_left
 
-    invariant if ticks == 0 { identical(@kiln, start) }
+    invariant has_only_waited(was.kiln, @kiln)
     invariant if round == 0 { ticks == 0 } else { not @kiln.has_new_warning() }
     invariant if is_brief(ms) { ticks <= 2 * round }
 
     spec before = @kiln
     events.append(run_clock(edit @kiln, edit @unspent_ms, ms))
-    prove every i, was in start.wares {
-      air = start.draft.exposure(was.piece.area())
-      was.is_out
-        or @kiln.wares[i].pot == cooled_for(was.pot, air, start.ticks_left - @kiln.ticks_left)
-    } by {
-      ticks_add_up(
-        was.pot,
-        start.draft.exposure(was.piece.area()),
-        ticks,
-        before.ticks_left - @kiln.ticks_left,
-      )
-    }
-
+    proof waits_add_up(was.kiln, before, @kiln)
     if @kiln.has_new_warning() { break }
   }
 
@@ -352,25 +335,8 @@ pub fn Game.advance(edit self, ms: F64) -> List<Event> {
 fn run_clock(edit kiln: Kiln, edit unspent_ms: F64, ms: F64) -> List<Event> {
   proved require if unspent_ms >= 100.0 { kiln.ending() is not none }
   claim if unspent_ms >= 100.0 { kiln.ending() is not none }
-  claim kiln.ticks_left <= old kiln.ticks_left and kiln.wares.size == old kiln.wares.size
-  claim kiln.wall == old kiln.wall and identical(kiln.draft, old kiln.draft)
-  claim every i, was in old kiln.wares {
-    air = (old kiln).draft.exposure(was.piece.area())
-    was.is_out
-      or kiln.wares[i].pot == cooled_for(was.pot, air, old kiln.ticks_left - kiln.ticks_left)
-  }
-
-  claim kiln.firing == old kiln.firing and kiln.bricks_put_back == old kiln.bricks_put_back
-  claim if kiln.ticks_left == old kiln.ticks_left { identical(kiln, old kiln) }
+  claim has_only_waited(old kiln, kiln)
   claim if is_brief(ms) { old kiln.ticks_left - kiln.ticks_left <= 2 }
-  claim every i, was in old kiln.wares { has_only_aged(was, kiln.wares[i]) }
-  claim every i, was in old kiln.wares {
-    pot = kiln.wares[i].pot
-    if is_brief(ms) {
-      pot.warned_ticks <= was.pot.warned_ticks + 2
-        and (pot.condition == was.pot.condition or was.pot.warned_ticks >= 29)
-    }
-  }
 
   if kiln.ending() is not none { return [] }
   unspent_ms += ms
@@ -378,15 +344,19 @@ fn run_clock(edit kiln: Kiln, edit unspent_ms: F64, ms: F64) -> List<Event> {
   while unspent_ms >= tick_ms and kiln.ending() is none {
     spec ticks = old kiln.ticks_left - kiln.ticks_left
 
+    invariant has_only_waited(old kiln, kiln)
+
+    // Less than a tick's 100 ms was left over, and a brief frame adds at most 100 more.
     invariant if is_brief(ms) {
-      ticks <= 2
-        and (ticks < 2 or not (unspent_ms > 3.0))
-        and (ticks < 1 or not (unspent_ms > 102.0))
-        and not (unspent_ms > 201.0)
+      (ticks == 0 and is_at_most(unspent_ms, 200.0))
+        or (ticks == 1 and is_at_most(unspent_ms, 100.0))
+        or (ticks == 2 and is_at_most(unspent_ms, 0.0))
     }
 
+    spec before = kiln
     unspent_ms -= tick_ms
     events.append(tick(edit kiln))
+    proof waits_add_up(old kiln, before, kiln)
   }
 
   events
@@ -401,13 +371,8 @@ fn Game.news_of_mark(edit self) -> List<Event> {
   if is_marked { [:marked] } else { [:unmarked] }
 }
 
+// Passes one tick, and tells what it did to the pots.
 fn tick(edit kiln: Kiln) -> List<Event> {
-  claim kiln.ticks_left == old kiln.ticks_left - 1 and kiln.wares.size == old kiln.wares.size
-  claim kiln.wall == old kiln.wall
-  claim every i, was in old kiln.wares {
-    was.is_out or kiln.wares[i].pot == was.pot.cooled((old kiln).draft.exposure(was.piece.area()))
-  }
-
   before = kiln.wares.map(ware => ware.pot)
   kiln.tick()
   var events = List<Event>()

@@ -2,7 +2,7 @@
 import ./draft { Draft, draft_through }
 import ./firings { Firing, Piece }
 import ./geometry { area_of }
-import ./pot { Exposure, Pot, is_too_fast, pace, ticks_per_minute }
+import ./pot { Exposure, Pot, cooled_for, is_too_fast, pace, ticks_add_up, ticks_per_minute }
 import ./wall { Slot, Wall, is_supported }
 
 // This many fallen bricks block the doorway, which ends the unloading.
@@ -254,7 +254,7 @@ pub fn Kiln.lift(edit self, index: Int) {
 }
 
 // Time lifts no pot, mends none and warms none, and leaves one that's out just as it is.
-pub spec fn has_only_aged(was: Ware, now: Ware) -> Bool {
+spec fn has_only_aged(was: Ware, now: Ware) -> Bool {
   now.piece == was.piece
     and now.is_out == was.is_out
     and now.pot.heat <= was.pot.heat
@@ -262,9 +262,47 @@ pub spec fn has_only_aged(was: Ware, now: Ware) -> Bool {
     and (now.pot == was.pot or not was.is_out)
 }
 
+// Whether `now` is what `was` comes to if it's left alone for a while, which may be no time at all.
+pub spec fn has_only_waited(was: Kiln, now: Kiln) -> Bool {
+  ticks = was.ticks_left - now.ticks_left
+  (ticks > 0 or identical(now, was))
+    and now.firing == was.firing
+    and now.wall == was.wall
+    and now.bricks_put_back == was.bricks_put_back
+    and now.wares.size == was.wares.size
+    and every i, ware in was.wares {
+      pot = now.wares[i].pot
+      has_only_aged(ware, now.wares[i])
+        // A pot's fate follows from the wall and the clock alone.
+        and (ware.is_out or pot == cooled_for(ware.pot, air_on(ware, was.wall), ticks))
+        // Its warning runs no faster than the clock, and harm comes only after 30 ticks of that.
+        and pot.warned_ticks <= ware.pot.warned_ticks + ticks
+        and (pot.condition == ware.pot.condition or ware.pot.warned_ticks + ticks > 30)
+    }
+}
+
+// Two waits in a row are one longer wait.
+pub proof fn waits_add_up(first: Kiln, second: Kiln, third: Kiln) {
+  require has_only_waited(first, second) and has_only_waited(second, third)
+
+  claim has_only_waited(first, third)
+
+  prove every i, ware in first.wares {
+    ware.is_out
+      or third.wares[i].pot
+        == cooled_for(ware.pot, air_on(ware, first.wall), first.ticks_left - third.ticks_left)
+  } by {
+    ticks_add_up(
+      ware.pot,
+      air_on(ware, first.wall),
+      first.ticks_left - second.ticks_left,
+      second.ticks_left - third.ticks_left,
+    )
+  }
+}
+
 pub fn Kiln.tick(edit self) {
-  // Time alone never brings a brick down.
-  claim @wall == old @wall and @wares.size == old @wares.size
+  claim has_only_waited(old self, self)
   claim @ticks_left == old @ticks_left - 1 and @pulls == old @pulls
 
   // Each pot inside is cooled once, by the air that reaches its own place through this wall.
@@ -280,11 +318,6 @@ pub fn Kiln.tick(edit self) {
       not was.is_out and was.pot.is_warning() and was.pot.warned_ticks >= 30
     }
   }
-
-  claim every i, was in old @wares { has_only_aged(was, @wares[i]) }
-
-  // A tick counts as no more than one tick of warning.
-  claim every i, was in old @wares { @wares[i].pot.warned_ticks <= was.pot.warned_ticks + 1 }
 
   @ticks_left -= 1
   for i in 0..@wares.size {
