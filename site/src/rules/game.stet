@@ -36,7 +36,9 @@ pub type Event =
 pub type Game {
   pub readonly kiln: Kiln,
   pub readonly hand: Hand,
-  // This follows from the kiln. It's kept because it's slow to find, and is read in every frame.
+  // This follows from the kiln. It's kept because it's slow to find, and is read in every frame. So
+  // `press` and `advance` each find it once, after changing the kiln, and the claim below sees that
+  // they do.
   pub readonly marked_gap: Int?,
   pub readonly is_hurrying: Bool = false,
   unspent_ms: F64 = 0.0,
@@ -201,32 +203,38 @@ pub fn Game.press(edit self) -> List<Event> {
   claim @kiln.firing == was.kiln.firing
 
   if @kiln.ending() is not none { return [] }
-  match @target() {
+  target = copy @target()
+  var events = List<Event>()
+  match target {
     :brick(index) => {
       before = copy @kiln.wall
       @kiln.pull(index)
-      @marked_gap = @kiln.marked_gap()
       @just_worked = before.bricks[index].slot
-      [Event.pulled(index)] + @kiln.wall.fallen_since(before).map(fallen => Event.fell(fallen))
+      events.push(:pulled(index))
+      for fallen in @kiln.wall.fallen_since(before) { events.push(:fell(fallen)) }
     }
     :gap(index) => {
       @kiln.put_back(index)
-      @marked_gap = @kiln.marked_gap()
       @just_worked = @kiln.wall.bricks[index].slot
-
-      // That the mark has gone is no news now, but another one is.
-      @has_told_of_mark = false
-      [Event.put_back(index)] + @news_of_mark()
+      events.push(:put_back(index))
     }
     :pot(index) if @kiln.can_lift(index) => {
       @kiln.lift(index)
-      @marked_gap = @kiln.marked_gap()
-      [:lifted(index)]
+      events.push(:lifted(index))
     }
-    :pot(index) if @kiln.bricks_in_front(index) > 0 => [:hemmed_in(index)]
-    :pot(index) => [:too_hot(index)]
-    :nothing => [:missed]
+    :pot(index) if @kiln.bricks_in_front(index) > 0 => return [:hemmed_in(index)]
+    :pot(index) => return [:too_hot(index)]
+    :nothing => return [:missed]
   }
+
+  @marked_gap = @kiln.marked_gap()
+  if target is :gap(_) {
+    // That the mark has gone is no news now, but another one is.
+    @has_told_of_mark = false
+    events.append(@news_of_mark())
+  }
+
+  events
 }
 
 spec fn still_beneath(worked: Slot?, place: Point) -> Slot? {
