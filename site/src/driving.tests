@@ -26,6 +26,23 @@ pub fn start_game(firing: Firing, pointer: Pointer = :mouse) -> BrowserTab {
   tab
 }
 
+pub fn start_hurried(firing: Firing) -> BrowserTab {
+  tab = start_game(firing)
+  tab.press("h")
+  tab
+}
+
+// First light at 6:03, with one brick pulled.
+pub fn open_game_under_way() -> BrowserTab {
+  tab = open_game()
+  tab.press("space")
+  tab.press("space")
+  wait(3200ms)
+  tab
+}
+
+pub const question = "Give up this unloading?"
+
 // Such as "6:20", or "6:20 ×4" while it runs fast.
 pub fn clock(tab: BrowserTab) -> Text { tab.texts(css(".clock strong, .clock .speed")).join(" ") }
 
@@ -63,6 +80,11 @@ pub fn not_within(tab: BrowserTab, frame: BoundingBox, selectors: [Str], count: 
 
 pub fn window_of(width: Int, height: Int) -> BoundingBox {
   BoundingBox { x: 0.0, y: 0.0, width: F64(width), height: F64(height) }
+}
+
+pub fn click_where_the_pointer_is(tab: BrowserTab) {
+  tab.pointer_down()
+  tab.pointer_up()
 }
 
 // Plays to the end, and presses whenever the button's label begins in one of these ways.

@@ -1,6 +1,6 @@
+// Hurrying the clock. Who gets H and Space is tested in controls/.
 import test_tabs { BrowserTab, css, wait }
-import ./rules/firings { Firing }
-import ./driving { clock, is_on, open_game, start_game, tally }
+import ./driving { clock, is_on, start_game, start_hurried, tally }
 import ./seeds { Seeds }
 import ./twin { KnownSeed, Twin }
 
@@ -9,12 +9,6 @@ with test_tabs
 const hurry = "[aria-label=Hurry]"
 
 fn degrees(tab: BrowserTab) -> List<Text> { tab.texts(css(".wares .degrees")) }
-
-fn start_hurried(firing: Firing) -> BrowserTab {
-  tab = start_game(firing)
-  tab.press("h")
-  tab
-}
 
 test "ten hurried seconds cool the pots just as forty unhurried ones do" {
   set_time_limit(120s)
@@ -45,34 +39,6 @@ test "a press pulls the brick beneath the hand while hurrying" {
   expect clock(tab) == "5:35 ×4" and degrees(tab)[3] == "895°"
 }
 
-test "H works during a pause, which stays stopped, but not while the question is up" {
-  tab = start_hurried(:first_light)
-  wait(2s)
-  tab.press("p")
-  for is_hurried in [false, true] {
-    tab.press("h")
-    wait(1s)
-    expect is_on(tab, "Hurry") == is_hurried and tab.is_visible("Paused") and clock(tab) == "6:08"
-  }
-
-  tab.hover("Start over")
-  tab.click("Start over")
-  tab.press("h")
-  expect is_on(tab, "Hurry")
-
-  // After a stray click outside the question, keys go to the page.
-  wait(700ms)
-  tab.pointer_down()
-  tab.pointer_up()
-  expect not tab.is_focused("Keep going")
-  tab.press("h")
-  tab.click("Keep going")
-  expect is_on(tab, "Hurry")
-  tab.click("Carry on")
-  wait(2s)
-  expect clock(tab) == "6:16 ×4"
-}
-
 test "a hurried game ends on the stroke of eight, and the next begins unhurried" {
   set_time_limit(120s)
   tab = start_hurried(:overslept)
@@ -96,32 +62,6 @@ test "a game that follows giving up begins unhurried" {
   for button in ["Pause", "Start over", "Give up", "Start unbricking"] { tab.click(button) }
   wait(2s)
   expect clock(tab) == "6:02" and not is_on(tab, "Hurry")
-}
-
-test "a click or a tap on Hurry pulls nothing, and leaves Space to the game" {
-  tab = start_game(:first_light)
-  if each(true, false) { tab.click("Hurry") } else { tab.tap("Hurry") }
-  expect is_on(tab, "Hurry") and tally(tab) == ["67", "0", "0 of 10"]
-  tab.press("space")
-  expect is_on(tab, "Hurry") and tally(tab) == ["66", "1", "0 of 10"]
-}
-
-test "Space works Hurry once it's been tabbed to, and pulls nothing" {
-  tab = open_game()
-  for key in ["space", "h", "tab"] { tab.press(key) }
-  expect tab.is_focused("Hurry") and is_on(tab, "Hurry")
-  tab.press("space")
-  expect not is_on(tab, "Hurry") and tally(tab) == ["67", "0", "0 of 10"]
-}
-
-test "a held H works Hurry only once" {
-  tab = start_game(:first_light)
-  tab.key_down("h")
-  for _ in 0..3 {
-    wait(300ms)
-    tab.key_repeat("h")
-    expect is_on(tab, "Hurry")
-  }
 }
 
 test "while hurrying, a pot warns for three real seconds, and ×4 goes meanwhile"

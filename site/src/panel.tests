@@ -164,3 +164,14 @@ test "with a gap marked, everything is in view, and a pot that's over its limit 
     expect (notch.x + notch.width / 2.0 - track.x - track.width * 2.0 / 3.0).abs() < 0.5
   }
 }
+
+test "on a phone, all seven pots are in view" {
+  tab = open_game(pointer: :finger)
+  tab.resize(390, 760)
+  tab.click("The great fair")
+  tab.tap("Start unbricking")
+  tab.tap(css("#press"))
+  (pots, button) = (tab.bounding_box(css(".wares")), tab.bounding_box(css("#press")))
+  expect pots.y + pots.height <= tab.bounding_box(css(".tally")).y
+  expect button.y + button.height <= 760.0 and not tab.overflows_horizontally(css("html"))
+}

@@ -1,6 +1,6 @@
 import sim { Sim }
 import test_tabs { BrowserTab, css, wait }
-import ./driving { clock, open_game, tally }
+import ./driving { clock, is_on, open_game, tally }
 
 with test_tabs
 
@@ -69,4 +69,15 @@ test "while it's suspended, each tap, click or key anywhere asks again, and the 
   expect clock(tab) == "6:02" and tab.count(css("[role=alert] *")) == 0
   for target in ["Hurry", "Start over", "Give up"] { expect_to_ask(tab, way, target) }
   expect tab.is_visible("Start unbricking")
+}
+
+test "muting is remembered, and doesn't start the game" {
+  tab = open_game()
+  expect not is_on(tab, "Mute")
+  tab.press("m")
+  expect tab.is_visible("Start unbricking")
+  tab.reload()
+  expect is_on(tab, "Mute")
+  tab.click("Mute")
+  expect not is_on(tab, "Mute")
 }

@@ -1,29 +1,26 @@
-// Works the page's controls at random, beside a plain model of what each press should do.
-import random
+// A plain model of what each press of a key or a pointer should do, and a way to take the same
+// steps on the page. A test that uses it has to say `with Seeds = KnownSeed {}`.
 import test_tabs { BrowserTab, css, wait }
-import ./rules/game { Game }
-import ./driving { clock, is_on, open_game, tally }
-import ./seeds { Seeds }
-import ./twin { KnownSeed }
-import ./words { clock_time }
-
-with test_tabs, Seeds = KnownSeed {}
+import ../rules/game { Game }
+import ../driving { clock, is_on, question, tally }
+import ../seeds { Seeds }
+import ../words { clock_time }
 
 // These are in the order of the Tab key.
-table Control | selector: Str {
-  start_over  | "[aria-label='Start over']"
-  hurry       | "[aria-label=Hurry]"
-  pause       | "[aria-label=Pause]"
-  mute        | "[aria-label=Mute]"
-  pull        | "#press"
+pub table Control | selector: Str {
+  start_over      | "[aria-label='Start over']"
+  hurry           | "[aria-label=Hurry]"
+  pause           | "[aria-label=Pause]"
+  mute            | "[aria-label=Mute]"
+  pull            | "#press"
 }
 
-table Answer | label: Str {
-  keep_going | "Keep going"
-  give_up    | "Give up"
+pub table Answer | label: Str {
+  keep_going     | "Keep going"
+  give_up        | "Give up"
 }
 
-type Step =
+pub type Step =
   | key(Str)
   | tab_to(Control)
   | click(Control)
@@ -32,9 +29,9 @@ type Step =
   | click_answer(Answer)
   | tap_answer(Answer)
 
-type Screen = first | playing | paused | question
+pub type Screen = first | playing | paused | question
 
-data Model {
+pub data Model {
   game: Game,
   screen: Screen = :first,
   is_muted: Bool = false,
@@ -81,7 +78,7 @@ fn Model.reach(edit self, button: Control?, was_tabbed_to: Bool) {
 }
 
 // Space is the key that matters most, so it's drawn most often.
-fn Model.possible_steps(self) -> List<Step> {
+pub fn Model.possible_steps(self) -> List<Step> {
   keys: List<Str> = ["space", "space", "space", "space", "enter", "escape", "h", "p", "m"]
   var steps = keys.map(key => Step.key(key))
   if @screen == :question {
@@ -100,7 +97,7 @@ fn Model.possible_steps(self) -> List<Step> {
   steps
 }
 
-fn take_step(tab: BrowserTab, edit model: Model, step: Step) {
+pub fn take_step(tab: BrowserTab, edit model: Model, step: Step) {
   match step {
     :key(key) => {
       tab.press(key)
@@ -143,7 +140,7 @@ fn take_step(tab: BrowserTab, edit model: Model, step: Step) {
 }
 
 // This is long enough that no two clicks are a double click, and for the hand to find a new brick.
-fn pass_time(edit model: Model) {
+pub fn pass_time(edit model: Model) {
   wait(600ms)
   for _ in 0..6 {
     if model.screen == :first { model.game.wander(100.0) }
@@ -152,65 +149,16 @@ fn pass_time(edit model: Model) {
 }
 
 fn screen_of(tab: BrowserTab) -> Screen {
-  if tab.is_visible("Give up this unloading?") { return :question }
+  if tab.is_visible(question) { return :question }
   if tab.is_visible("Start unbricking") { return :first }
   if tab.is_visible("Paused") { :paused } else { :playing }
 }
 
-fn expect_to_match(tab: BrowserTab, model: Model, step: Step) {
+pub fn expect_to_match(tab: BrowserTab, model: Model, step: Step) {
   expect (step, screen_of(tab), is_on(tab, "Mute")) == (step, model.screen, model.is_muted)
   if model.screen == :first { return }
   expect (step, tally(tab)[1]) == (step, "{model.game.kiln.wall.tally().removed}")
   expect (step, is_on(tab, "Hurry")) == (step, model.game.is_hurrying)
   speed = if model.screen == :playing and model.game.is_running_fast() { " ×4" } else { "" }
   expect clock(tab) == "{clock_time(model.game.kiln.minutes_left())}{speed}"
-}
-
-test "each press of a key or a pointer does its one thing, whatever came before" {
-  set_time_limit(180s)
-
-  // A walk takes some ten seconds, which is too long for a generated seed's 200 runs.
-  seed = each(1, 2, 3, 4)
-  tab = open_game()
-  var model = Model { game: Game(:first_light, Seeds.draw()) }, rng = random.new(seed)
-  for turn in 0..40 {
-    // Every other step is a key, which tries whatever the step before left with the focus.
-    steps = model.possible_steps().filter(step => (step is :key(_)) == (turn % 2 == 1))
-    step = steps[rng.below(steps.size)]
-    take_step(tab, edit model, step)
-    if model.game.kiln.ending() is not none { return }
-    pass_time(edit model)
-    expect_to_match(tab, model, step)
-  }
-}
-
-// A walk seldom gets through the question, so this takes every way in with every way out.
-test "however the question is opened and closed, Space then does its one thing" {
-  set_time_limit(400s)
-  way_in = each(Step.key("enter"), :key("space"), :click(:start_over), :tap(:start_over))
-  way_out = each(
-    Step.key("escape"),
-    :key("enter"),
-    :key("space"),
-    :click_answer(:keep_going),
-    :tap_answer(:keep_going),
-    :click_answer(:give_up),
-    :tap_answer(:give_up),
-  )
-  tab = open_game()
-  tab.resize(320, 256)
-  var model = Model { game: Game(:first_light, Seeds.draw()) }
-  for step in [
-    Step.key("space"),
-    :key("p"),
-    :tab_to(:start_over),
-    way_in,
-    way_out,
-    :key("space"),
-    :key("space"),
-  ] {
-    take_step(tab, edit model, step)
-    pass_time(edit model)
-    expect_to_match(tab, model, step)
-  }
 }

@@ -1,6 +1,6 @@
 // A click that closes the question or the results uncovers whatever lay beneath its button.
 import test_tabs { BrowserTab, css, wait }
-import ./driving { Pointer, big_button, open_game, tally }
+import ../driving { Pointer, big_button, open_game, tally }
 
 with test_tabs
 
