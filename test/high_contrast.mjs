@@ -74,11 +74,14 @@ async function notPlain(page, name) {
   return boxes.every((box, i) => counts[i] >= needed(box)) ? [] : [`${name} can't be seen`]
 }
 
+// The panel is roomy in the first, short in the second, and under the picture in the third.
+const oneWindowOfEachLayout = [[1280, 720], [800, 450], [360, 640]]
+
 await checkInChromium(async (page, report) => {
   async function expectPlain(screen, names) {
     for (const scheme of ["dark", "light"]) {
       await page.forceColors(scheme)
-      for (const [width, height] of [[1280, 720], [800, 450], [360, 640]]) {
+      for (const [width, height] of oneWindowOfEachLayout) {
         await page.resize(width, height)
         const place = `${screen}, ${width} by ${height}, ${scheme}`
         for (const name of names) report(place, await notPlain(page, name))

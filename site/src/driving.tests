@@ -1,5 +1,5 @@
 // Helpers for the page tests, which play by what the page shows.
-import test_tabs { BoundingBox, BrowserTab, css, open_blank_tab, wait }
+import test_tabs { BrowserTab, css, open_blank_tab, wait }
 import ./rules/firings { Firing }
 
 pub type Pointer = mouse | finger
@@ -63,24 +63,6 @@ pub fn is_on(tab: BrowserTab, button: Str) -> Bool {
 pub fn tally(tab: BrowserTab) -> List<Text> { tab.texts(css(".tally dd")) }
 
 pub fn put_backs(tab: BrowserTab) -> List<Text> { tab.texts(css(".put-backs dd")) }
-
-// Boxes are measured in fractions of a pixel, which may have been rounded either way.
-pub fn is_within(inner: BoundingBox, outer: BoundingBox) -> Bool {
-  outer.x - 0.1 <= inner.x <= outer.x + outer.width - inner.width + 0.1
-    and outer.y - 0.1 <= inner.y <= outer.y + outer.height - inner.height + 0.1
-}
-
-// The selectors that don't have this many matches, each big enough to see and wholly in the frame.
-pub fn not_within(tab: BrowserTab, frame: BoundingBox, selectors: [Str], count: Int) -> List<Text> {
-  selectors.map(selector => "{selector}").filter(selector => {
-    tab.bounding_boxes(css(selector)).count(box => box.height > 4.0 and is_within(box, frame))
-      != count
-  })
-}
-
-pub fn window_of(width: Int, height: Int) -> BoundingBox {
-  BoundingBox { x: 0.0, y: 0.0, width: F64(width), height: F64(height) }
-}
 
 pub fn click_where_the_pointer_is(tab: BrowserTab) {
   tab.pointer_down()

@@ -1,7 +1,9 @@
 // What it means for the things that a player needs to be in view, in every window that's promised.
+// The page tests in site/src/in_view measure the usual size of text, and these scripts the larger.
 
-// These have the least room of their kind, or lie on either side of one of the styles' limits.
-export const windows = [
+// Where larger text is likeliest to break the promise. Each has the least room of its kind, or lies
+// on one side of a limit in the styles.
+const largeTextWindows = [
   [360, 640], [375, 667], [360, 900], [412, 915], [600, 640], [601, 640], [640, 640], [641, 640],
   [601, 901], [768, 1024], [640, 360], [640, 520], [640, 521], [640, 560], [640, 561], [800, 450],
   [1920, 360], [1280, 600], [1280, 720], [1920, 1080],
@@ -95,7 +97,7 @@ function wronglySized(words, usual, pixels, width, height) {
 export async function inEveryWindow(page, report, screen, largerSizes, look) {
   for (const pointer of ["touch", "mouse"]) {
     await page.setTouchScreen(pointer === "touch")
-    for (const [width, height] of windows) {
+    for (const [width, height] of largeTextWindows) {
       await page.resize(width, height)
       let usual
       for (const pixels of [16, ...largerSizes]) {

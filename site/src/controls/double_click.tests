@@ -64,11 +64,11 @@ fn all_that_shows(tab: BrowserTab) -> (Text, List<Text>) {
 }
 
 // In one or another of these, a button lies over the kiln, the big button, a firing or a gauge.
-const windows: List<(Int, Int)> = [(1920, 1080), (1280, 800), (360, 640), (640, 360)]
+const overlapping_windows: List<(Int, Int)> = [(1920, 1080), (1280, 800), (360, 640), (640, 360)]
 
 fn expect_one_effect(button: DialogButton, pointer: Pointer) {
   tab = open_game(pointer: pointer)
-  for (width, height) in windows {
+  for (width, height) in overlapping_windows {
     (x, y) = bring_up(tab, button, width, height)
     press_at(tab, pointer, x, y)
     expect big_button(tab) == button.leads_to

@@ -1,23 +1,14 @@
-// What the panel has to show without scrolling, in any window from 360 by 640 or 640 by 360 up.
+// In a game, every pot's gauge is in view, and the kiln gives up no room to them.
 import test_tabs { BoundingBox, BrowserTab, css }
-import ./rules/firings { Firing }
-import ./driving { Pointer, is_within, not_within, open_game, window_of }
-import ./pixels { course_pixels }
-import ./seeds { Seeds }
-import ./twin { KnownSeed, Twin }
+import ../rules/firings { Firing }
+import ../driving { Pointer, open_game }
+import ../pixels { course_pixels }
+import ../seeds { Seeds }
+import ../twin { KnownSeed, Twin }
+import ./measuring { is_within, not_within, open_with_records, window_of }
+import ./windows { Device, device_windows, tight_windows }
 
 with test_tabs
-
-const ticket_sizes: List<(Int, Int)> = [
-  (640, 360), (800, 380), (360, 640), (768, 1024), (1366, 650),
-]
-
-fn open_with_records(pointer: Pointer) -> BrowserTab {
-  bests = Firing.all.map(firing => "\"{firing.name}\":\{\"coins\":188,\"stars\":2}")
-  tab = open_game(pointer: pointer, records: "\{\"bests\":\{{bests.join(",")}}}")
-  tab.set_frame_rate(1)
-  tab
-}
 
 fn hidden_in_game(tab: BrowserTab, window: BoundingBox, pots: Int) -> List<Text> {
   gauges: List<Str> = [".wares li", ".portrait", ".pace", ".notch", ".degrees", ".condition"]
@@ -27,50 +18,24 @@ fn hidden_in_game(tab: BrowserTab, window: BoundingBox, pots: Int) -> List<Text>
     + not_within(tab, window, ["header button"], if tab.is_visible("Paused") { 4 } else { 3 })
 }
 
-fn hidden_before_game(tab: BrowserTab, window: BoundingBox) -> List<Text> {
-  details = tab.bounding_box(css(".details"))
-  not_within(tab, details, ["label", "label > input + span", "label .stars"], 5)
-    + not_within(tab, details, [".lead"], 1)
-    + not_within(tab, window, [".details", "#press"], 1)
-}
-
 test "all of The great fair's gauges are in view, in play, hurried and paused, beside as large a kiln" {
   set_time_limit(120s)
   tab = open_with_records(each(Pointer.all))
   tab.click("The great fair")
   tab.press("space")
-
-  // These are the pixels to a course of bricks, rounded down, from before the gauges had to fit.
-  courses = [17.2, 20.0, 18.1, 29.1, 34.2]
-  for i, (width, height) in ticket_sizes {
+  for device in Device.all {
+    (width, height) = device.size
     tab.resize(width, height)
 
     // It's in play, then hurried, then paused as well, and then only paused.
     for key in ["h", "p", "h", "p"] {
       expect (width, height, hidden_in_game(tab, window_of(width, height), 7))
         == (width, height, [])
-      expect course_pixels(tab) >= courses[i]
+      expect course_pixels(tab) >= device.least_course
       tab.press(key)
     }
   }
 }
-
-test "the five firings, their stars, how to play and the start button are in view" {
-  set_time_limit(120s)
-  tab = open_with_records(each(Pointer.all))
-  for (width, height) in ticket_sizes + [(390, 760)] {
-    tab.resize(width, height)
-    expect (width, height, hidden_before_game(tab, window_of(width, height))) == (width, height, [])
-    expect tab.count(css("label .earned")) == 10 and tab.texts(css("label small")).size == 5
-  }
-}
-
-// These have the least room of their kind, or lie on either side of one of the styles' limits.
-const shapes: List<(Int, Int)> = [
-  (360, 640), (360, 900), (412, 732), (600, 640), (601, 640), (640, 640), (641, 640), (601, 900),
-  (601, 901), (900, 900), (901, 901), (1024, 1366), (640, 360), (640, 480), (640, 520), (640, 521),
-  (1920, 360), (1280, 720), (1920, 1080),
-]
 
 // The picture goes over the panel in a tall window, and beside it in a wide one.
 fn picture_due(width: F64, height: F64) -> (F64, F64) {
@@ -93,7 +58,7 @@ test "in a window of any shape, every gauge is in view, and in full if there's r
     tab.press("space")
     tab.press("p")
     pots = firing.pieces().size
-    for (width, height) in shapes {
+    for (width, height) in tight_windows {
       tab.resize(width, height)
       place = (firing, width, height)
       expect (place, hidden_in_game(tab, window_of(width, height), pots)) == (place, [])
@@ -102,24 +67,6 @@ test "in a window of any shape, every gauge is in view, and in full if there's r
       (picture, due) = (tab.bounding_box(css("#kiln")), picture_due(F64(width), F64(height)))
       expect picture.width >= due.0 - 0.1 and picture.height >= due.1 - 0.1
     }
-  }
-}
-
-test "in a window of any shape, the first screen shows the choice, and that there are rules" {
-  set_time_limit(120s)
-  tab = open_with_records(each(Pointer.all))
-  for (width, height) in shapes {
-    tab.resize(width, height)
-    expect (width, height, hidden_before_game(tab, window_of(width, height))) == (width, height, [])
-    heading = tab.bounding_box(css("h2", text: "The rules"))
-    expect is_within(heading, tab.bounding_box(css(".details")))
-    is_in_the_way = tab.bounding_box(css("fieldset")).overlaps(heading)
-    expect (width, height, is_in_the_way) == (width, height, false)
-    expect not tab.overflows_horizontally(css("label"))
-    tab.scroll_by(css(".details"), 0.0, 2000.0)
-    expect is_within(tab.bounding_box(css(".keys")), tab.bounding_box(css(".details")))
-    expect not_within(tab, tab.bounding_box(css(".details")), [".keys > div"], 4) == []
-    tab.scroll_by(css(".details"), 0.0, -2000.0)
   }
 }
 
@@ -133,7 +80,7 @@ test "the gauges of pots that are spoiled or on the bench fit too" with Seeds = 
       and game.kiln.wares.any(ware => ware.is_out)
   })
 
-  for (width, height) in ticket_sizes + [(1366, 900)] {
+  for (width, height) in device_windows + [(1366, 900)] {
     tab.resize(width, height)
     expect not_within(tab, tab.bounding_box(css(".details")), [".wares li", ".condition"], 7) == []
     conditions = tab.bounding_boxes(css(".condition"))
@@ -171,7 +118,8 @@ test "on a phone, all seven pots are in view" {
   tab.click("The great fair")
   tab.tap("Start unbricking")
   tab.tap(css("#press"))
-  (pots, button) = (tab.bounding_box(css(".wares")), tab.bounding_box(css("#press")))
+  pots = tab.bounding_box(css(".wares"))
   expect pots.y + pots.height <= tab.bounding_box(css(".tally")).y
-  expect button.y + button.height <= 760.0 and not tab.overflows_horizontally(css("html"))
+  expect not_within(tab, window_of(390, 760), ["#press"], 1) == []
+  expect not tab.overflows_horizontally(css("html"))
 }
