@@ -6,11 +6,35 @@ import { inEveryWindow, notInView } from "./support/in_view.mjs"
 import { playUntil, pots, recordsOf, start } from "./support/playing.mjs"
 import { firstScreen, gauges, paused, playing, question } from "./support/screens.mjs"
 
+// How far text of 24 pixels grows: a window's width and height, and then the size of the big button's
+// font and the panel's width, to a tenth of a pixel.
+const growth = [
+  [1280, 720, 26.4, 552],
+  [768, 1024, 21.7, 768],
+  [412, 915, 19.7, 412],
+  [360, 640, 17.6, 360],
+  [640, 360, 17.6, 368],
+]
+
+// Runs in the page.
+function measureGrowth() {
+  const font = parseFloat(getComputedStyle(document.querySelector("#press")).fontSize)
+  const panel = document.querySelector(".panel").getBoundingClientRect().width
+  return [font, panel].map(pixels => Math.round(pixels * 10) / 10)
+}
+
 await checkInChromium(async (page, report) => {
   const expectInView = (screen, counts) =>
     inEveryWindow(page, report, screen, [17, 20, 24], () => notInView(page, counts))
 
   await page.open(recordsOf(188))
+  await page.setTextSize(24)
+  for (const [width, height, ...due] of growth) {
+    await page.resize(width, height)
+    const sizes = await page.run(measureGrowth)
+    report(`${width} by ${height}`, `${sizes}` === `${due}` ? [] : [`the sizes are ${sizes}, not ${due}`])
+  }
+
   await expectInView("first screen", firstScreen)
   for (const [firing, count] of Object.entries(pots)) {
     await page.open(recordsOf(188))

@@ -1,5 +1,7 @@
 import test_tabs { css, wait }
 import ./driving { clock, open_game, tally }
+import ./seeds { Seeds }
+import ./twin { KnownSeed, Twin }
 
 with test_tabs
 
@@ -39,4 +41,32 @@ test "each pot is listed with its thickness, its heat and its limit" {
   // Each is at 20 + 680 * (1 - 90 / (10,000 * (mm + 12))) ^ 100, rounded up.
   expect tab.texts(css(".wares .degrees")) == ["661°", "665°", "669°"]
   expect tab.texts(css(".wares .state"))[0] == "Losing 3° a minute, can bear 40°"
+}
+
+test "a bar is never longer than its track, and it goes with the warning once its pot has cracked"
+    with Seeds = KnownSeed {} {
+  set_time_limit(120s)
+  crock = ".wares li:nth-child(1)"
+  var twin = Twin(:top_heavy)
+  tab = twin.tab
+  twin.pull_rashly()
+  twin.pass_frames(5)
+  expect twin.game.kiln.pace(0) > 150 and tab.count(css("{crock}.strained")) == 1
+  expect (tab.attribute(css("{crock} .pace > div"), "style") else "").contains(" 100%")
+  twin.pass_until(game => game.kiln.wares[0].pot.condition == :cracked)
+  expect tab.texts(css("{crock} :is(.state, .condition)")) == ["Losing 14° a minute", "cracked"]
+  expect tab.count(css("{crock} .pace, {crock}.strained")) == 0
+}
+
+test "a pot that cools behind bricks says so, on its gauge and to a screen reader"
+    with Seeds = KnownSeed {} {
+  set_time_limit(120s)
+  var twin = Twin(:first_light)
+  tab = twin.tab
+  tab.resize(640, 400)
+  twin.play_hastily_until(game => game.kiln.pulls.size == 8)
+  twin.pass_until(game => game.kiln.wares[0].pot.is_cool())
+  expect tab.texts(css(".wares .state"))[0]
+    == "Cool, behind {twin.game.kiln.bricks_in_front(0)} bricks"
+  expect tab.texts(css("#news")) == ["Celadon bowl is cool enough to hold."]
 }

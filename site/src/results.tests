@@ -1,5 +1,5 @@
 import test_tabs { css, wait }
-import ./driving { open_game, play_carefully, play_out, tally }
+import ./driving { clock, open_game, play_carefully, play_out, start_game, tally }
 import ./seeds { Seeds }
 import ./twin { KnownSeed, Twin }
 
@@ -43,6 +43,64 @@ test "a hasty morning sells its spoiled pots for less, and leaves a better recor
   tab.click("Try again")
   expect tab.is_checked("Overslept") and tab.texts(css("fieldset small")) == ["78 coins"]
   expect tab.count(css("fieldset .earned")) == 2
+}
+
+fn record_of(coins: Int, stars: Int) -> Text {
+  "\{\"bests\":\{\"overslept\":\{\"coins\":{coins},\"stars\":{stars}}}}"
+}
+
+test "takings are the best yet only if they beat a record, and the best of each figure is saved"
+    with Seeds = KnownSeed {} {
+  set_time_limit(240s)
+  (earlier, words, saved) = each<(Text?, Str, Text)>(
+    (none, "Takings", record_of(77, 2)),
+    (some(record_of(77, 3)), "Takings", record_of(77, 3)),
+    (some(record_of(76, 3)), "Takings: your best yet!", record_of(77, 3)),
+  )
+  var twin = Twin(:overslept)
+  tab = twin.tab
+  tab.resize(320, 256)
+  if earlier is some(records) { tab.store(:local, "records", records) }
+  twin.play_hastily_until(game => game.kiln.ending() is not none)
+  twin.pass_frames(25)
+  expect tab.texts(css(".total dt, .total dd")) == [words, "77 coins"]
+  expect tab.count(css(".stars .earned")) == 2 and tab.stored(:local, "records") == saved
+  expect tab.texts(css("footer .primary")) == ["Next firing"]
+}
+
+test "one pot on the bench is sold at the bell, with no bonus and no star"
+    with Seeds = KnownSeed {} {
+  set_time_limit(120s)
+  bowl = ".wares li:nth-child(4)"
+  var twin = Twin(:overslept)
+  tab = twin.tab
+  tab.resize(640, 520)
+  twin.play_hastily_until(game => game.kiln.wares.any(ware => ware.is_out))
+  expect clock(tab) == "6:52"
+  expect tab.texts(css("{bowl} :is(.name, .state, .condition)"))
+    == ["Oxblood bowl 3 mm", "On the bench", "whole"]
+  expect tab.count(css("{bowl} :is(.degrees, .pace)")) == 0 and tab.count(css(".degrees")) == 4
+
+  tab.resize(320, 256)
+  twin.pass_until(game => game.kiln.ending() is not none)
+  twin.pass_frames(25)
+  expect tab.texts(css("#headline")) == ["The market bell has rung"]
+  expect tab.texts(css(".stall small"))
+    == ["still inside", "still inside", "still inside", "whole · 12", "still inside"]
+  expect tab.texts(css(".takings dt"))
+    == ["Pots sold", "Bricks: 39 standing, 28 removed, 0 fallen", "Takings"]
+  expect tab.texts(css(".takings dd")) == ["12", "0", "12 coins"]
+  expect tab.count(css(".stars .earned")) == 0 and tab.stored(:local, "records") == record_of(12, 0)
+}
+
+test "neither button is highlighted unless the kiln was emptied" {
+  set_time_limit(120s)
+  tab = start_game(:overslept)
+  tab.resize(320, 256)
+  tab.press("h")
+  wait(28s)
+  expect tab.texts(css("footer button")) == ["Try again", "Next firing"]
+  expect tab.count(css("footer .primary")) == 0
 }
 
 test "pulling every brick collapses the wall, and every brick is accounted for" {

@@ -1,6 +1,6 @@
 import ./rules/firings { Firing }
-import ./rules/game { Game }
-import ./rules/helpers { kiln_without, lower_to, nth_brick, pass_minutes, pull_all }
+import ./rules/game { Game, game_at }
+import ./rules/helpers { counts, kiln_without, lower_to, nth_brick, pass_minutes, pull_all }
 
 expect clock_time(165) == "5:15"
 expect clock_time(59) == "7:01"
@@ -23,6 +23,27 @@ test "a pot's status follows it from the sealed kiln to the bench" {
   expect press_label(kiln, :pot(2), Forecast { falling: [], shocked: [] }) == "Lift out the teapot"
   kiln.lift(2)
   expect ware_status(kiln, 2) == "On the bench"
+}
+
+test "a cracked pot's status says nothing of what it can bear" {
+  crock = 0
+  var kiln = kiln_without(:top_heavy, [(11, 1), (1, 3)])
+  expect kiln.pace(crock) == 219
+  pass_minutes(edit kiln, 7)
+  pot = kiln.wares[crock].pot
+  expect pot.condition == :cracked and pot.degrees() == 760 and not pot.is_warning()
+  expect ware_status(kiln, crock) == "Losing 18° a minute"
+}
+
+test "a pot that cools behind one brick is announced, but can't be lifted" {
+  bowl = 0
+  var game = game_at(kiln_without(:first_light, [(9, 2), (9, 3), (8, 3)]), 0.0, 0.0)
+  expect counts(game.kiln) == (63, 3, 1)
+  _ = game.advance(44_000.0)
+  expect ware_status(game.kiln, bowl) == "Losing 5° a minute, can bear 40°"
+  news = game.advance(1000.0).filter_map(event => announcement(game.kiln, event))
+  expect ware_status(game.kiln, bowl) == "Cool, behind 1 brick" and not game.kiln.can_lift(bowl)
+  expect news == ["Celadon bowl is cool enough to hold."]
 }
 
 fn label_at(kiln: Kiln, course: Int, nth: Int) -> Text {

@@ -97,6 +97,21 @@ test "a second or third press on a button of the results does nothing" {
   expect_one_effect(each(DialogButton.try_again, :next), each(Pointer.mouse, :finger))
 }
 
+test "a second press is ignored 46 pixels from the first, and counts 50 pixels from it" {
+  set_time_limit(120s)
+  pointer = each(Pointer.all)
+  tab = open_game(pointer: pointer)
+  for distance in [46.0, 50.0] {
+    (x, y) = bring_up(tab, :give_up, 1920, 1080)
+    press_at(tab, pointer, x, y)
+    wait(150ms)
+    press_at(tab, pointer, x - distance, y)
+    expect (big_button(tab) == "Start unbricking") == (distance == 46.0)
+  }
+
+  expect tally(tab) == ["67", "0", "0 of 10"]
+}
+
 test "half a second later, a press in the very same spot counts" {
   set_time_limit(120s)
   pointer = each(Pointer.mouse, :finger)

@@ -95,6 +95,17 @@ test "after a click or a tap on Keep going, Space carries on, though Start over 
   expect tally(tab) == ["67", "0", "0 of 10"]
 }
 
+test "tabbing within the question doesn't give Space to a Start over that was clicked" {
+  tab = start_game(:first_light)
+  for button in ["Pause", "Start over"] { tab.click(button) }
+  tab.press("tab")
+  expect tab.is_focused("Give up")
+  tab.press("escape")
+  expect tab.is_focused("Start over")
+  tab.press("space")
+  expect not tab.is_visible(question) and not tab.is_visible("Paused")
+}
+
 // The random walks in one_press.tests seldom get through the question, so this takes every way in
 // with every way out.
 test "however the question is opened and closed, Space then does its one thing"

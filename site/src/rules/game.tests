@@ -1,7 +1,7 @@
 import random
 import ./helpers { counts, kiln_without, lower_to, nth_brick, pass_minutes, pull_all }
 
-fn game_at(kiln: Kiln, x: F64, y: F64) -> Game {
+pub fn game_at(kiln: Kiln, x: F64, y: F64) -> Game {
   Game { marked_gap: kiln.marked_gap(), kiln, hand: Hand(Point { x, y }, 0, []) }
 }
 
