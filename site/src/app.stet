@@ -2,9 +2,9 @@ import icons
 import widgets/dialog
 import widgets/shortcuts
 import ./briefing { Briefing }
-import ./double_click
 import ./gauges { BrickCount, MarketClock, WareList }
 import ./icon_button { IconButton }
+import ./input
 import ./results { Results }
 import ./rules/game { Game, is_brief }
 import ./seeds { RandomSeeds, Seeds }
@@ -23,41 +23,15 @@ claim before Game.advance(_, ms) { is_brief(ms) }
 claim before session.give_up() { dialog.confirm returned true }
 claim never uses session.set_up except [session.choose, session.give_up]
 
-type Shortcut = press | hurry | pause | mute
-
-live commands: List<shortcuts.Command<Shortcut>> = [
-  shortcuts.Command { id: :press, label: "Pull", keys: "space" },
-  shortcuts.Command { id: :hurry, label: "Hurry", keys: "h" },
-  shortcuts.Command { id: :pause, label: "Pause", keys: "p" },
-  shortcuts.Command { id: :mute, label: "Mute", keys: "m" },
-]
-
-fn run(shortcut: Shortcut) {
-  match shortcut {
-    :press => session.press()
-    :hurry => session.toggle_hurry()
-    :pause => session.toggle_pause()
-    :mute => sound.toggle()
-  }
-}
-
 view Page() {
-  var listener = shortcuts.Listener()
-
-  <main
-    class="game dark"
-    on.keydown={
-      icon_button.notice_key(event)
-      if @listener.press(event, @commands) is some(id) and not event.repeat { run(id) }
-    }
-  >
+  <main class="game dark" on.keydown={input.run_shortcut(event)}>
     <Stage/>
     <aside class="panel">
       <Heading/>
       if session.phase == :ready {
         <div class="details">
           <Briefing/>
-          <shortcuts.Sheet commands={@commands} class="keys"/>
+          <shortcuts.Sheet commands={input.commands} class="keys"/>
         </div>
       } else {
         <MarketClock kiln={session.game.kiln} is_fast={session.is_clock_fast}/>
@@ -81,6 +55,7 @@ view Heading() {
     <h1>"Unbricking the Kiln"</h1>
     if session.is_paused {
       <IconButton
+        which={:start_over}
         label="Start over"
         icon={icons.rotate_ccw}
         on.click={session.ask_to_start_over()}
@@ -89,12 +64,14 @@ view Heading() {
     if session.phase == :playing or session.is_paused {
       <IconButton
         id="hurry"
+        which={:hurry}
         label="Hurry"
         icon={icons.fast_forward}
         aria-pressed={session.game.is_hurrying}
         on.click={session.toggle_hurry()}
       />
       <IconButton
+        which={:pause}
         label="Pause"
         icon={if session.is_paused { icons.play } else { icons.pause }}
         aria-pressed={session.is_paused}
@@ -102,6 +79,7 @@ view Heading() {
       />
     }
     <IconButton
+      which={:mute}
       label="Mute"
       icon={if sound.muted.value { icons.volume_x } else { icons.volume_2 }}
       aria-pressed={sound.muted.value}
@@ -110,14 +88,13 @@ view Heading() {
   </header>
 }
 
-// Timing matters, so a pointer acts as it goes down. A click with no count comes from a keyboard.
 view PressButton() {
   <button
     id="press"
     class="primary"
     aria-disabled={session.phase is :settling | :over}
-    on.pointerdown={if event.button == 0 { session.press() }}
-    on.click={if event.click_count == 0 { session.press() }}
+    on.pointerdown={input.press_by_pointer(event)}
+    on.click={input.press_by_keyboard(event)}
   >
     match session.phase {
       :ready => "Start unbricking"

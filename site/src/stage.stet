@@ -1,6 +1,7 @@
 // The picture. Its backdrop has a canvas of its own, since that needs painting only as the clock's
 // minute changes.
 import browser
+import ./input
 import ./picture/scene { draw_backdrop, draw_scene }
 import ./session
 
@@ -46,7 +47,7 @@ pub view Stage() {
       id="kiln"
       role="img"
       aria-label="A kiln with a door of loose bricks, and a gloved hand moving over them"
-      on.pointerdown={if event.button == 0 { session.press() }}
+      on.pointerdown={input.press_by_pointer(event)}
       on.mount={await keep_painted(element)}
     ></canvas>
     if session.is_paused { <p class="curtain">"Paused"</p> }
