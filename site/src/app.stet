@@ -2,7 +2,7 @@ import icons
 import widgets/dialog
 import widgets/shortcuts
 import ./briefing { Briefing }
-import ./gauges { BrickCount, MarketClock, WareList }
+import ./gauges { BrickCount, Gauges, MarketClock }
 import ./icon_button { IconButton }
 import ./input
 import ./results { Results }
@@ -35,9 +35,7 @@ view Page() {
         </div>
       } else {
         <MarketClock kiln={session.game.kiln} is_fast={session.is_clock_fast}/>
-        <div class="details gauges" style.--pots={session.game.kiln.wares.size}>
-          <WareList kiln={session.game.kiln}/>
-        </div>
+        <Gauges kiln={session.game.kiln}/>
         <BrickCount kiln={session.game.kiln}/>
       }
       <PressButton/>

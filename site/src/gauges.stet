@@ -19,7 +19,11 @@ pub view MarketClock(kiln: Kiln, is_fast: Bool) {
   </div>
 }
 
-pub view WareList(kiln: Kiln) {
+pub view Gauges(kiln: Kiln) {
+  <div class="details gauges" style.--pots={kiln.wares.size}><WareList kiln={kiln}/></div>
+}
+
+view WareList(kiln: Kiln) {
   <ul class="wares" aria-label="Pots">
     for i, ware in kiln.wares key i {
       <li class.strained={ware.pot.is_warning() and not ware.is_out} class.out={ware.is_out}>

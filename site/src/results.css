@@ -1,3 +1,6 @@
+.results { width: min(46rem, 100vw - 1.5rem); max-width: none }
+.results[open] { display: flex; flex-direction: column }
+
 h2 { margin: 0; font: 600 2rem var(--font-heading); text-align: center; color: var(--ember); outline: none }
 ul { display: flex; justify-content: center; margin: 1.1rem 0; padding: 0; list-style: none }
 li { display: grid; justify-items: center; align-content: start; margin: 0; text-align: center }
@@ -39,7 +42,12 @@ li { display: grid; justify-items: center; align-content: start; margin: 0; text
 
 footer { display: flex; justify-content: flex-end; gap: 0.5rem; margin-top: 1.1rem }
 
-/* On a small screen they're packed tighter, so that there's little or nothing to scroll. */
+/* This is the small screen of style.css. */
+@media (max-width: 600px), (max-height: 520px), (max-aspect-ratio: 1) and (max-height: 900px) {
+  .results { padding-block: 0.75rem }
+}
+
+/* In a small window they're packed tighter, so that there's little or nothing to scroll. */
 @media (max-height: 35em), (max-width: 37.5em) and (max-height: 50em) {
   ul { margin: 0.4rem 0 }
   .stars :global(svg) { width: 1.3rem; height: 1.3rem }

@@ -1,0 +1,1 @@
+.portrait { width: 100% }
