@@ -1,5 +1,6 @@
 /* The frame and the panel. The briefing, the gauges and the results each have a sheet in src/. */
 @import "stet/look";
+@import "./larger_text.css";
 
 @palette { color: #e9a23b; gray: warm }
 
@@ -14,15 +15,6 @@
   --crazed: #ffd23f;
   --cracked: #ff7b86;
   --marked: #d78cff;
-
-  /* Everything is sized in rems. Enlarged text makes them grow, but only until the window is as few
-     of them across or down as its layout needs. */
-  --rems-across: 40;
-  --rems-down: 24;
-  font-size: min(1rem, max(16px, min(100vw / var(--rems-across), 100dvh / var(--rems-down))));
-
-  /* A panel that's short of room has smaller words, but none smaller than this. */
-  --least-text: 0px;
 }
 
 body { background: var(--soot) }
@@ -110,10 +102,9 @@ body { background: var(--soot) }
 .game dialog { background: var(--soot); color: var(--cream) }
 
 /* On a tall screen the panel goes under the picture, and on a small one it's packed tighter.
-   gauges.css and results.css pack their own parts on the same small screens. */
+   gauges.css, results.css and larger_text.css have the same queries, so change them together. */
 
 @media (max-aspect-ratio: 1) and (height > 480px) {
-  :root { --rems-across: 23; --rems-down: 52 }
   .game { grid-template: min(54dvh, 120vw) minmax(0, 1fr) / minmax(0, 1fr) }
 
   /* In the middle, Give up would come where Start over was, and take a stray second click. */
@@ -121,8 +112,6 @@ body { background: var(--soot) }
 }
 
 @media (max-width: 600px), (max-height: 520px), (max-aspect-ratio: 1) and (max-height: 900px) {
-  :root { --rems-down: 40 }
-  @media (aspect-ratio > 1) { :root { --rems-down: 22.5 } }
   .panel { gap: 0.45rem; padding: 0.4rem 0.85rem 0.7rem }
   .panel h1 { font-size: 1.2rem }
   #press { height: 2.9rem }
@@ -135,13 +124,6 @@ body { background: var(--soot) }
   .panel > header > button { min-width: 0; max-width: 25% }
   .panel h1, #press { font-size: 0.95rem }
   .panel h1 { max-height: 2.2rem; line-height: 1.1rem; white-space: normal }
-}
-
-/* If it's only enlarged text that has put them side by side, no word gets smaller than it was. The
-   gauges and the rest of the panel take at most 36 pixels more for each that a rem has grown. */
-
-@container (height >= calc(0.6em - 36 * (1rem - 16px))) and (width >= 20rem) {
-  .wares { --least-text: 14px }
 }
 
 /* High contrast takes away backgrounds and colors, so a border and a solid icon stand in for them. */

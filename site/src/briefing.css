@@ -48,11 +48,12 @@ label > small { color: var(--faint) }
   .stars .earned { color: inherit; fill: currentColor }
 }
 
-/* A short panel has the firings side by side, and each one's radio button fills its tile unseen. */
+/* A short panel has the firings side by side, and each one's radio button fills its tile unseen.
+   The --least variables are from larger_text.css. */
 @container (height < 22rem) {
   .lead { font-size: max(0.875rem, var(--least-text)); line-height: 1.25 }
   h2, legend { font-size: max(0.8rem, var(--least-text)); line-height: 1.25rem }
-  fieldset { grid-template-columns: repeat(auto-fit, minmax(max(3.7rem, 4.6 * var(--least-text)), 1fr)); gap: 0.2rem; margin: 0.2rem 0 0.4rem }
+  fieldset { grid-template-columns: repeat(auto-fit, minmax(max(3.7rem, var(--least-tile)), 1fr)); gap: 0.2rem; margin: 0.2rem 0 0.4rem }
   legend { margin: 0 }
 
   label {
@@ -82,10 +83,4 @@ label > small { color: var(--faint) }
   label > input + span { align-content: center }
   label > small { font-size: max(0.7rem, 0.875 * var(--least-text)); line-height: inherit }
   .stars :global(svg) { width: 0.85rem; height: 0.85rem }
-}
-
-/* If it's only enlarged text that has made the panel short, no word gets smaller than it was. The
-   rest of the panel takes at most 10 pixels more for each that a rem has grown. */
-@container (height >= calc(352px - 10 * (1rem - 16px))) {
-  .lead, h2, fieldset { --least-text: 16px }
 }

@@ -82,22 +82,33 @@
   .counts .tally > div { display: block }
 }
 
+/* Words that there's no room for are left to a screen reader. A container query can't add the class
+   sr-only, so it sets --unseen to nothing. Until then that's undefined, and these have no effect. */
+
+.wares :is(.name, .state) {
+  position: var(--unseen) absolute;
+  width: var(--unseen) 1px;
+  height: var(--unseen) 1px;
+  clip-path: var(--unseen) inset(50%);
+}
+
 /* Without room for the full gauges, the pots share what there is, and lose a line of words. */
 
 @container (height < 1em) or (width < 20rem) {
   .wares { grid-auto-rows: minmax(0, 3.9rem); align-content: start; height: 100%; gap: 0.2rem }
   .wares li { grid-template-columns: 2rem minmax(0, 1fr) auto; min-height: 0; padding-block: 0 }
-  .wares .state { position: absolute; width: 1px; height: 1px; clip-path: inset(50%) }
+  .wares .state { --unseen: ; }
   .wares .figures, .wares .condition { line-height: 1.15 }
 }
 
-/* With less room still, they go side by side, without their names. */
+/* With less room still, they go side by side, without their names. The --least variables are from
+   larger_text.css. */
 
 @container (height < 0.6em) or (width < 20rem) {
-  .wares { grid-template-columns: repeat(auto-fit, minmax(max(2.3rem, 3.6 * var(--least-text)), 1fr)); grid-auto-rows: auto }
+  .wares { grid-template-columns: repeat(auto-fit, minmax(max(2.3rem, var(--least-tile)), 1fr)); grid-auto-rows: auto }
   .wares li { grid-template: auto 0.7rem auto / minmax(0, 1fr); align-content: start; gap: 0.1rem; padding: 0.4rem 0.2rem }
   .wares :global(.portrait) { max-width: clamp(1.5rem, 100cqh - 3.8rem, 2.75rem); justify-self: center }
-  .wares .name { position: absolute; width: 1px; height: 1px; clip-path: inset(50%) }
+  .wares .name { --unseen: ; }
   .wares .figures { justify-items: center; justify-content: center; min-width: 0 }
   .wares .condition { font-size: max(0.7rem, var(--least-text)) }
 }
