@@ -3,10 +3,10 @@ import browser
 import ../journal { Journal }
 import ../rules/geometry { Area, Point, area_of }
 import ../rules/kiln { Kiln, Ware }
-import ../rules/pot { Condition }
 import ./masonry { draw_brick }
 import ./paint { draw_tag, ease, fill_box, fill_halo, fill_oval, mix, noise, rgb }
 import ./pottery { draw_pot }
+import ./signals
 import ./stack { Pose, Stack }
 import ./wares { foot_of }
 
@@ -109,18 +109,12 @@ fn draw_bench(pen: CanvasRenderingContext2D) {
   fill_box(pen, -1.6, bench_top - 0.17, 15.2, 0.05, "#b07c4c")
 }
 
-pub table condition_hex(condition: Condition) -> Int {
-  :whole   => 0x8ff0c0
-  :crazed  => 0xffd23f
-  :cracked => 0xff7b86
-}
-
 // A lifted pot is held up for a look on its way to the bench.
 fn draw_lifted(pen: CanvasRenderingContext2D, ware: Ware, place: Point, seconds: F64) {
   share = ease((seconds - 0.55) / 0.6)
   at = foot_of(ware).toward(place, share)
   size = mix(1.0 + 0.3 * ease(seconds / 0.25), 0.7, share)
-  color = rgb(condition_hex(ware.pot.condition))
+  color = signals.of_condition(ware.pot.condition)
   if share < 1.0 {
     fill_halo(pen, Point { x: at.x, y: at.y + size }, 3.0, color, 0.6 * (1.0 - share))
   }
@@ -139,16 +133,16 @@ pub fn draw_captions(pen: CanvasRenderingContext2D, kiln: Kiln, journal: Journal
   for entry in journal.entries {
     seconds = journal.seconds_since(entry)
     if seconds > 1.6 { continue }
-    (index, words, hex) = match entry.event {
-      :harmed(ware, condition) => (ware, "{condition.name}!", condition_hex(condition))
-      :too_hot(ware) => (ware, "too hot to hold", 0xffb347)
-      :hemmed_in(ware) => (ware, "bricks in the way", 0xf6e7d0)
+    (index, words, color) = match entry.event {
+      :harmed(ware, condition) => (ware, "{condition.name}!", signals.of_condition(condition))
+      :too_hot(ware) => (ware, "too hot to hold", signals.hot)
+      :hemmed_in(ware) => (ware, "bricks in the way", signals.plain)
       else => continue
     }
 
     at = kiln.wares[index].piece.area().middle()
     pen.global_alpha = min(1.0, (1.6 - seconds) * 3.0)
-    draw_tag(pen, Point { x: at.x, y: at.y + 0.3 + seconds * 0.7 }, words, rgb(hex))
+    draw_tag(pen, Point { x: at.x, y: at.y + 0.3 + seconds * 0.7 }, words, color)
     pen.global_alpha = 1
   }
 }

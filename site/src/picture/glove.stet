@@ -6,6 +6,7 @@ import ../rules/hand { Hand }
 import ../rules/kiln { Forecast }
 import ../rules/wall { Wall }
 import ./paint { fill_area, fill_oval, mix, stroke, trace_line }
+import ./signals
 
 const leather = "#e9b44c"
 const seam = "#4a2c12"
@@ -13,7 +14,7 @@ const seam = "#4a2c12"
 pub fn draw_route(pen: CanvasRenderingContext2D, hand: Hand) {
   var from = hand.position()
   for i, stop in hand.route {
-    chalk = "rgb(255 250 235 / {0.9 - 0.28 * F64(i)})"
+    chalk = signals.chalk.css(alpha: 0.9 - 0.28 * F64(i))
 
     // The dots are counted back from the stop, so that they keep still as the hand eats them up.
     length = stop.distance_to(from)
@@ -30,19 +31,22 @@ pub fn draw_route(pen: CanvasRenderingContext2D, hand: Hand) {
 pub fn draw_aim(pen: CanvasRenderingContext2D, wall: Wall, brick: Int, forecast: Forecast) {
   for falling in forecast.falling {
     place = area_of(wall.bricks[falling].slot)
-    fill_area(pen, place, "rgb(255 60 70 / 0.45)", radius: 0.1)
+    fill_area(pen, place, signals.falling.css(alpha: 0.45), radius: 0.1)
     at = place.middle()
     trace_line(pen, [(at.x - 0.22, at.y + 0.12), (at.x, at.y - 0.14), (at.x + 0.22, at.y + 0.12)])
     stroke(pen, "#ffffff", 0.09)
   }
 
-  is_safe = forecast.falling.is_empty() and forecast.shocked.is_empty()
-  fill_area(pen, area_of(wall.bricks[brick].slot), "rgb(255 250 235 / 0.25)", radius: 0.1)
-  stroke(
-    pen,
-    if is_safe { "#fffaeb" } else if forecast.falling.is_empty() { "#ffd23f" } else { "#ff4d5e" },
-    0.1,
-  )
+  outline = if not forecast.falling.is_empty() {
+    signals.danger
+  } else if not forecast.shocked.is_empty() {
+    signals.caution
+  } else {
+    signals.chalk
+  }
+
+  fill_area(pen, area_of(wall.bricks[brick].slot), signals.chalk.css(alpha: 0.25), radius: 0.1)
+  stroke(pen, outline.css(), 0.1)
 }
 
 // The dashes lie inside the gap, clear of the outline of any brick beside it. The gap is tinted
@@ -53,14 +57,14 @@ pub fn draw_mark(pen: CanvasRenderingContext2D, wall: Wall, gap: Int, is_offered
   fill_area(
     pen,
     inside,
-    if is_offered { "rgb(215 140 255 / 0.6)" } else { "transparent" },
+    if is_offered { signals.marked.css(alpha: 0.6) } else { "transparent" },
     radius: 0.06,
   )
   stroke(pen, "#1c1216", 0.18)
   pen.save()
   pen.line_cap = :butt
   pen.set_line_dash([0.26, 0.14])
-  stroke(pen, "#d78cff", 0.13)
+  stroke(pen, signals.marked.css(), 0.13)
   pen.restore()
 }
 

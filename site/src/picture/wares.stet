@@ -5,10 +5,7 @@ import ../rules/kiln { Forecast, Kiln, Ware }
 import ../rules/pot { cracking_strain }
 import ./paint { Color, draw_tag, fill_box, glow, glow_color, rgb, stroke, trace_line }
 import ./pottery { draw_damage, draw_pot, trace_body, trace_limbs }
-
-const warning_color = rgb(0xff4d5e)
-const caution_color = rgb(0xffd23f)
-const cool_color = rgb(0x8ff0c0)
+import ./signals
 
 pub fn foot_of(ware: Ware) -> Point {
   area = ware.piece.area()
@@ -71,15 +68,15 @@ pub fn draw_pot_marks(pen: CanvasRenderingContext2D, kiln: Kiln, forecast: Forec
     tag_place = Point { x: foot_of(ware).x, y: foot_of(ware).y - 0.12 }
     if ware.pot.is_warning() {
       // This one hangs lower, to clear the warning that's drawn over it.
-      draw_tag(pen, Point { ..tag_place, y: tag_place.y - 0.22 }, "strained!", warning_color)
+      draw_tag(pen, Point { ..tag_place, y: tag_place.y - 0.22 }, "strained!", signals.danger)
     } else if forecast.shocked.has(i) {
-      draw_outline(pen, ware, caution_color, 0.1)
-      draw_tag(pen, tag_place, "at risk", caution_color)
+      draw_outline(pen, ware, signals.caution, 0.1)
+      draw_tag(pen, tag_place, "at risk", signals.caution)
     } else if kiln.can_lift(i) {
-      draw_outline(pen, ware, cool_color, 0.07)
-      draw_tag(pen, tag_place, "ready", cool_color)
+      draw_outline(pen, ware, signals.cool, 0.07)
+      draw_tag(pen, tag_place, "ready", signals.cool)
     } else {
-      color = if ware.pot.is_cool() { cool_color } else { rgb(0xf6e7d0) }
+      color = if ware.pot.is_cool() { signals.cool } else { signals.plain }
       draw_tag(pen, tag_place, "{ware.pot.thickness} mm · {ware.pot.degrees()}°", color)
     }
   }
@@ -103,7 +100,7 @@ pub fn draw_warnings(pen: CanvasRenderingContext2D, kiln: Kiln, ms: F64) {
 
 // The pot throbs, and a bar fills with its strain. It crazes at the notch, and cracks at the end.
 fn draw_warning(pen: CanvasRenderingContext2D, ware: Ware, ms: F64) {
-  draw_outline(pen, ware, warning_color, 0.11 + 0.04 * (ms / 90.0).sin())
+  draw_outline(pen, ware, signals.danger, 0.11 + 0.04 * (ms / 90.0).sin())
   (left, bottom) = (foot_of(ware).x - 0.8, foot_of(ware).y + 0.3)
   fill_box(pen, left - 0.06, bottom - 0.06, 1.72, 0.34, "#1c1216")
   fill_box(
@@ -112,7 +109,7 @@ fn draw_warning(pen: CanvasRenderingContext2D, ware: Ware, ms: F64) {
     bottom,
     1.6 * F64(ware.pot.strain) / F64(cracking_strain),
     0.22,
-    warning_color.css(),
+    signals.danger.css(),
   )
   fill_box(pen, left + 0.78, bottom - 0.06, 0.04, 0.34, "#ffffff")
 }
@@ -125,7 +122,7 @@ pub fn draw_chalk_marks(pen: CanvasRenderingContext2D, kiln: Kiln) {
     at = area_of(brick.slot).middle()
     for slant in [-0.17, 0.17] {
       trace_line(pen, [(at.x - 0.17, at.y - slant), (at.x + 0.17, at.y + slant)])
-      stroke(pen, cool_color.css(), 0.07)
+      stroke(pen, signals.cool.css(), 0.07)
     }
   }
 }
