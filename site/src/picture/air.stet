@@ -3,7 +3,7 @@ import browser
 import math { pi }
 import ../rules/draft { Draft, Stream }
 import ../rules/geometry { Point }
-import ./paint { ease, fill_halo, mix, noise, ramp, rgb }
+import ./paint { ease, fill, fill_halo, mix, noise, ramp, rgb }
 
 const wisp_ms = 2200.0
 const most_wisps = 36
@@ -47,8 +47,7 @@ fn draw_wisp(pen: CanvasRenderingContext2D, stream: Stream, trip: Int, progress:
     pen.begin_path()
     for i, (x, y) in spine { pen.line_to(x - width * (F64(i) * pi / 10.0).sin(), y) }
     for i, (x, y) in reverse spine { pen.line_to(x + width * (F64(i) * pi / 10.0).sin(), y) }
-    pen.fill_style = color.css(alpha: alpha * min(1.0, 2.0 * (progress * pi).sin()))
-    pen.fill()
+    fill(pen, color.css(alpha: alpha * min(1.0, 2.0 * (progress * pi).sin())))
   }
 }
 

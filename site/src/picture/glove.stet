@@ -5,7 +5,7 @@ import ../rules/geometry { Area, Point, area_of }
 import ../rules/hand { Hand }
 import ../rules/kiln { Forecast }
 import ../rules/wall { Wall }
-import ./paint { fill_area, fill_oval, mix, stroke, trace_line }
+import ./paint { fill, fill_area, fill_oval, mix, stroke, trace_area, trace_line }
 import ./signals
 
 const leather = "#e9b44c"
@@ -45,7 +45,8 @@ pub fn draw_aim(pen: CanvasRenderingContext2D, wall: Wall, brick: Int, forecast:
     signals.chalk
   }
 
-  fill_area(pen, area_of(wall.bricks[brick].slot), signals.chalk.css(alpha: 0.25), radius: 0.1)
+  trace_area(pen, area_of(wall.bricks[brick].slot), 0.1)
+  fill(pen, signals.chalk.css(alpha: 0.25))
   stroke(pen, outline.css(), 0.1)
 }
 
@@ -54,12 +55,8 @@ pub fn draw_aim(pen: CanvasRenderingContext2D, wall: Wall, brick: Int, forecast:
 pub fn draw_mark(pen: CanvasRenderingContext2D, wall: Wall, gap: Int, is_offered: Bool) {
   Area { left, bottom, width, height } = area_of(wall.bricks[gap].slot)
   inside = Area { left: left + 0.1, bottom: bottom + 0.1, width: width - 0.2, height: height - 0.2 }
-  fill_area(
-    pen,
-    inside,
-    if is_offered { signals.marked.css(alpha: 0.6) } else { "transparent" },
-    radius: 0.06,
-  )
+  trace_area(pen, inside, 0.06)
+  if is_offered { fill(pen, signals.marked.css(alpha: 0.6)) }
   stroke(pen, "#1c1216", 0.18)
   pen.save()
   pen.line_cap = :butt
@@ -105,8 +102,7 @@ fn stroke_hand(pen: CanvasRenderingContext2D, grip: F64, color: Str, spread: F64
 fn draw_cuff(pen: CanvasRenderingContext2D) {
   trace_line(pen, [(-0.46, -1.72), (0.46, -1.72), (0.66, -2.5), (-0.66, -2.5)])
   pen.close_path()
-  pen.fill_style = "#b5482f"
-  pen.fill()
+  fill(pen, "#b5482f")
   stroke(pen, seam, 0.07)
   trace_line(pen, [(-0.52, -2.3), (0.52, -2.3)])
   stroke(pen, leather, 0.05)

@@ -5,7 +5,7 @@ import ../rules/firings { Shelf }
 import ../rules/geometry { Area, Point, area_of }
 import ../rules/wall { Wall, courses, door_width, last_full_course }
 import ./paint {
-  Color, fill_area, fill_box, fill_halo, fill_oval, glow_color, noise, ramp, rgb, stroke,
+  Color, fill, fill_area, fill_box, fill_halo, fill_oval, glow_color, noise, ramp, rgb, stroke,
   trace_line,
 }
 
@@ -17,7 +17,7 @@ const arch_start = (4.5).atan2(6.0)
 const arch_depth = 1.0
 const body_radius = 9.3
 
-fn trace_body(pen: CanvasRenderingContext2D) {
+fn trace_kiln(pen: CanvasRenderingContext2D) {
   half_width = body_radius * arch_start.cos()
   pen.begin_path()
   pen.move_to(arch_middle.x + half_width, -0.1)
@@ -48,7 +48,7 @@ pub fn draw_body(pen: CanvasRenderingContext2D, dawn: F64) {
   fill_box(pen, 0.2, 13.8, 2.5, 0.4, clay.darker(0.4).css())
   fill_oval(pen, 6.0, -0.1, 9.0, 0.55, "rgb(0 0 0 / 0.3)")
   pen.save()
-  trace_body(pen)
+  trace_kiln(pen)
   draw_brickwork(pen, clay)
   pen.restore()
   draw_voussoirs(pen, clay.lighter(0.14))
@@ -57,8 +57,7 @@ pub fn draw_body(pen: CanvasRenderingContext2D, dawn: F64) {
 
 // Fills the current path with mortared bricks, and leaves the pen clipped to it.
 fn draw_brickwork(pen: CanvasRenderingContext2D, clay: Color) {
-  pen.fill_style = clay.darker(0.5).css()
-  pen.fill()
+  fill(pen, clay.darker(0.5).css())
   pen.clip()
   for row in 0..24 {
     for column in 0..14 {
@@ -78,8 +77,7 @@ fn draw_voussoirs(pen: CanvasRenderingContext2D, clay: Color) {
     pen.arc(arch_middle.x, arch_middle.y, arch_radius, from, from + step)
     pen.arc(arch_middle.x, arch_middle.y, arch_radius + arch_depth, from + step, from, true)
     pen.close_path()
-    pen.fill_style = clay.darker(noise(i, 9) * 0.3).css()
-    pen.fill()
+    fill(pen, clay.darker(noise(i, 9) * 0.3).css())
     stroke(pen, clay.darker(0.65).css(), 0.07)
   }
 }

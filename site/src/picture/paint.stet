@@ -51,11 +51,32 @@ pub fn ease(share: F64) -> F64 {
   within * within * (3.0 - 2.0 * within)
 }
 
-pub fn fill_area(pen: CanvasRenderingContext2D, area: Area, color: Str, radius: F64 = 0.0) {
-  pen.fill_style = color
+// Each `trace_` function begins a new path, which `fill` and `stroke` then paint.
+pub fn trace_area(pen: CanvasRenderingContext2D, area: Area, radius: F64) {
   pen.begin_path()
   pen.round_rect(area.left, area.bottom, area.width, area.height, radius)
+}
+
+pub fn trace_line(pen: CanvasRenderingContext2D, points: [(F64, F64)]) {
+  pen.begin_path()
+  for (x, y) in points { pen.line_to(x, y) }
+}
+
+pub fn stroke(pen: CanvasRenderingContext2D, color: Str, width: F64) {
+  pen.stroke_style = color
+  pen.line_width = width
+  pen.stroke()
+}
+
+pub fn fill(pen: CanvasRenderingContext2D, color: Str) {
+  pen.fill_style = color
   pen.fill()
+}
+
+// This replaces the pen's path. To outline an area too, trace it, and then fill and stroke that.
+pub fn fill_area(pen: CanvasRenderingContext2D, area: Area, color: Str, radius: F64 = 0.0) {
+  trace_area(pen, area, radius)
+  fill(pen, color)
 }
 
 pub fn fill_box(
@@ -75,17 +96,6 @@ pub fn fill_oval(pen: CanvasRenderingContext2D, x: F64, y: F64, across: F64, up:
   pen.begin_path()
   pen.ellipse(x, y, across, up, 0, 0, tau)
   pen.fill()
-}
-
-pub fn trace_line(pen: CanvasRenderingContext2D, points: [(F64, F64)]) {
-  pen.begin_path()
-  for (x, y) in points { pen.line_to(x, y) }
-}
-
-pub fn stroke(pen: CanvasRenderingContext2D, color: Str, width: F64) {
-  pen.stroke_style = color
-  pen.line_width = width
-  pen.stroke()
 }
 
 // A soft patch of light, which fades to nothing at its radius.

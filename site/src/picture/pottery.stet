@@ -56,7 +56,7 @@ fn trace_side(pen: CanvasRenderingContext2D, points: [(F64, F64)]) {
   }
 }
 
-pub fn trace_body(pen: CanvasRenderingContext2D, form: Form) {
+pub fn trace_pot(pen: CanvasRenderingContext2D, form: Form) {
   right_side = profile(form)
   pen.begin_path()
   trace_side(pen, right_side)
@@ -81,7 +81,7 @@ pub fn draw_pot(pen: CanvasRenderingContext2D, ware: Ware, brightness: F64) {
   trace_limbs(pen, form)
   stroke(pen, glaze.darker(0.2).css(), 0.17)
   pen.save()
-  trace_body(pen, form)
+  trace_pot(pen, form)
   pen.clip()
   draw_glaze(pen, form, glaze, rgb(0xb98a62).toward(fire, brightness))
   draw_damage(pen, ware, glaze.red + glaze.green + glaze.blue < 330.0)

@@ -3,8 +3,8 @@ import browser
 import ../rules/geometry { Point, area_of }
 import ../rules/kiln { Forecast, Kiln, Ware }
 import ../rules/pot { cracking_strain }
-import ./paint { Color, draw_tag, fill_box, glow, glow_color, rgb, stroke, trace_line }
-import ./pottery { draw_damage, draw_pot, trace_body, trace_limbs }
+import ./paint { Color, draw_tag, fill, fill_box, glow, glow_color, rgb, stroke, trace_line }
+import ./pottery { draw_damage, draw_pot, trace_pot, trace_limbs }
 import ./signals
 
 pub fn foot_of(ware: Ware) -> Point {
@@ -52,9 +52,8 @@ fn draw_silhouette(pen: CanvasRenderingContext2D, ware: Ware) {
   pen.translate(foot_of(ware).x, foot_of(ware).y)
   trace_limbs(pen, ware.piece.form)
   stroke(pen, light.lighter(0.5).css(alpha: 0.75), 0.11)
-  trace_body(pen, ware.piece.form)
-  pen.fill_style = light.css(alpha: 0.58)
-  pen.fill()
+  trace_pot(pen, ware.piece.form)
+  fill(pen, light.css(alpha: 0.58))
   stroke(pen, light.lighter(0.6).css(), 0.05)
   pen.clip()
   draw_damage(pen, ware, false)
@@ -85,7 +84,7 @@ pub fn draw_pot_marks(pen: CanvasRenderingContext2D, kiln: Kiln, forecast: Forec
 fn draw_outline(pen: CanvasRenderingContext2D, ware: Ware, color: Color, width: F64) {
   pen.save()
   pen.translate(foot_of(ware).x, foot_of(ware).y)
-  trace_body(pen, ware.piece.form)
+  trace_pot(pen, ware.piece.form)
   stroke(pen, color.css(alpha: 0.3), width * 3.0)
   stroke(pen, color.css(), width)
   pen.restore()

@@ -1,7 +1,7 @@
 // The sky, the village and the ground. `dawn` runs from 0, at night, to 1, at market time.
 import browser
 import ../rules/geometry { Area, Point }
-import ./paint { Color, fill_box, fill_halo, fill_oval, noise, ramp, rgb, trace_line }
+import ./paint { Color, fill, fill_box, fill_halo, fill_oval, noise, ramp, rgb, trace_line }
 
 pub fn draw_yard(pen: CanvasRenderingContext2D, frame: Area, dawn: F64) {
   horizon = ramp([0x33305a, 0x9a5470, 0xf09a62, 0xfbe0a8], dawn)
@@ -45,8 +45,7 @@ fn draw_hills(pen: CanvasRenderingContext2D, frame: Area, height: F64, color: Co
   }
 
   pen.line_to(frame.right(), 0)
-  pen.fill_style = color.css()
-  pen.fill()
+  fill(pen, color.css())
 }
 
 // The village wakes as market time comes, and its windows light one by one.
