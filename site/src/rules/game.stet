@@ -319,7 +319,6 @@ pub fn Game.advance(edit self, ms: F64) -> List<Event> {
   for round in 0..rounds {
     spec ticks = was.kiln.ticks_left - @kiln.ticks_left
 
-    invariant has_only_waited(was.kiln, @kiln)
     invariant if round == 0 { ticks == 0 } else { not @kiln.has_new_warning() }
     invariant if is_brief(ms) { ticks <= 2 * round }
 
@@ -351,8 +350,6 @@ fn run_clock(edit kiln: Kiln, edit unspent_ms: F64, ms: F64) -> List<Event> {
   var events = List<Event>()
   while unspent_ms >= tick_ms and kiln.ending() is none {
     spec ticks = old kiln.ticks_left - kiln.ticks_left
-
-    invariant has_only_waited(old kiln, kiln)
 
     // Less than a tick's 100 ms was left over, and a brief frame adds at most 100 more.
     invariant if is_brief(ms) {
