@@ -91,8 +91,8 @@ view PressButton() {
     id="press"
     class="primary"
     aria-disabled={session.phase is :settling | :over}
-    on.pointerdown={input.press_by_pointer(event)}
-    on.click={input.press_by_keyboard(event)}
+    on.pointerdown={input.press_by_pointer(event.button)}
+    on.click={input.press_by_keyboard(event.click_count)}
   >
     match session.phase {
       :ready => "Start unbricking"

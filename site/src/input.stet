@@ -47,13 +47,15 @@ pub fn run_shortcut(event: KeyEvent) {
   }
 }
 
-// Timing matters, so a pointer acts as it goes down, and its click does nothing more.
-pub fn press_by_pointer(event: PointerEvent) {
-  if event.button == 0 { session.press() }
+// Timing matters, so a pointer acts as it goes down, and its click does nothing more. These take
+// just the field that they need, since passing a whole PointerEvent makes the browser lay out the
+// page to measure it.
+pub fn press_by_pointer(mouse_button: Int) {
+  if mouse_button == 0 { session.press() }
 }
 
-pub fn press_by_keyboard(click: PointerEvent) {
-  if is_from_keyboard(click.click_count) { session.press() }
+pub fn press_by_keyboard(click_count: Int) {
+  if is_from_keyboard(click_count) { session.press() }
 }
 
 // The small buttons, which share the space bar with the game

@@ -47,7 +47,7 @@ pub view Stage() {
       id="kiln"
       role="img"
       aria-label="A kiln with a door of loose bricks, and a gloved hand moving over them"
-      on.pointerdown={input.press_by_pointer(event)}
+      on.pointerdown={input.press_by_pointer(event.button)}
       on.mount={await keep_painted(element)}
     ></canvas>
     if session.is_paused { <p class="curtain">"Paused"</p> }
